@@ -1,18 +1,6 @@
-import ./patch { Patch }
-import ./samples { Fragment, text_of }
+import ./samples { Fragment, patch_of, spelled, text_of }
 
-fn patch_of(before: [u8], after: [u8]) -> Patch {
-  Patch.checked(copy before, copy after, changes(before, after)) else panic("a change was missed")
-}
-
-// Returns each change as "old>new".
-fn found(before: Str, after: Str) -> List<Text> {
-  patch = patch_of(before, after)
-  List.filled_by(
-    patch.passages.size,
-    i => "{patch.removed(i).utf8_lossy()}>{patch.added(i).utf8_lossy()}",
-  )
-}
+fn found(before: Str, after: Str) -> List<Text> { spelled(patch_of(before, after)) }
 
 test "a change is whole words, without what surrounds it" {
   expect found("a\nthe color is red\nb\n", "a\nthe colour is red\nb\n") == ["color>colour"]

@@ -31,6 +31,14 @@ pub fn Patch.checked(
   Patch { before, after, passages }
 }
 
+// Divides the same differences into other passages.
+pub fn Patch.recut(edit self, take passages: List<Passage>) {
+  require covers(@before, @after, passages)
+  claim @before == old @before and @after == old @after
+
+  @passages = passages
+}
+
 // Returns where the first `count` passages end, in the expected text and in the actual one.
 pub fn end_of(passages: [Passage], count: Int) -> (Size, Size) {
   last = passages.get(count - 1) else return (0, 0)
@@ -66,6 +74,13 @@ pub fn Patch.added(self, index: Size) -> [u8] {
   require index < @passages.size
 
   @after[@passages[index].after.start..@passages[index].after.end]
+}
+
+// What a passage does, without regard to where it is.
+pub data Substitution { removed: [u8], added: [u8] }
+
+pub fn Patch.substitution(self, index: Size) -> Substitution {
+  Substitution { removed: @removed(index), added: @added(index) }
 }
 
 // The unchanged text ahead of a passage. With the number of passages, it's the text after the last.

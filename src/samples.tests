@@ -1,4 +1,6 @@
 // Generated texts for tests. They're built from few fragments, so that two have much in common.
+import ./compare
+import ./patch { Patch }
 
 pub table Fragment | text: Str {
   color            | "color"
@@ -15,4 +17,17 @@ pub table Fragment | text: Str {
 
 pub fn text_of(fragments: [Fragment]) -> List<u8> {
   fragments.map(fragment => fragment.text).join("").into_bytes()
+}
+
+pub fn patch_of(before: [u8], after: [u8]) -> Patch {
+  Patch.checked(copy before, copy after, compare.changes(before, after))
+    else panic("a change was missed")
+}
+
+// Returns each passage as "old>new".
+pub fn spelled(patch: Patch) -> List<Text> {
+  List.filled_by(
+    patch.passages.size,
+    i => "{patch.removed(i).utf8_lossy()}>{patch.added(i).utf8_lossy()}",
+  )
 }
