@@ -69,11 +69,7 @@ fn placements(patch: Patch, passages: [Passage], index: Size) -> Map<Substitutio
     }
 
     place = Passage { before: moved(passage.before, by), after: moved(passage.after, by) }
-    way = Substitution {
-      removed: patch.before[place.before.start..place.before.end],
-      added: patch.after[place.after.start..place.after.end],
-    }
-
+    way = patch.substitution_of(place)
     if by == 0 or not ways.has(way) { ways[way] = place }
   }
 

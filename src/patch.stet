@@ -83,6 +83,14 @@ pub fn Patch.substitution(self, index: Size) -> Substitution {
   Substitution { removed: @removed(index), added: @added(index) }
 }
 
+// The same for a passage that isn't one of this patch's yet.
+pub fn Patch.substitution_of(self, passage: Passage) -> Substitution {
+  Substitution {
+    removed: @before[passage.before.start..passage.before.end],
+    added: @after[passage.after.start..passage.after.end],
+  }
+}
+
 // The unchanged text ahead of a passage. With the number of passages, it's the text after the last.
 pub fn Patch.unchanged(self, index: Size) -> [u8] {
   require index <= @passages.size
