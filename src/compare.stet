@@ -3,8 +3,6 @@ import diff
 import ./patch { Passage, Span }
 import ./words
 
-pub fn is_binary(text: [u8]) -> Bool { text.has(0) }
-
 // The one passage that replaces all of a text.
 pub fn whole(before: [u8], after: [u8]) -> Passage {
   Passage { before: Span { start: 0, end: before.size }, after: Span { start: 0, end: after.size } }
@@ -12,9 +10,6 @@ pub fn whole(before: [u8], after: [u8]) -> Passage {
 
 // Returns the changes in order. Lines that are added or removed together are one change.
 pub fn changes(before: [u8], after: [u8]) -> List<Passage> {
-  if before == after { return [] }
-  if is_binary(before) or is_binary(after) { return [whole(before, after)] }
-
   var finder = Finder { before, after }, removed = List<[u8]>(), added = List<[u8]>()
   for row in diff.lines(before, after, 0) {
     match row.kind {

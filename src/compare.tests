@@ -26,8 +26,6 @@ test "a list's new last item comes with its comma" {
   expect found("[\r\n a,\r\n b\r\n]", "[\r\n a\r\n]") == [",\r\n b>"]
 }
 
-test "a binary file changes as a whole" { expect found("a\0 b", "a\0 c") == ["a\0 b>a\0 c"] }
-
 fn check_changes(before: [u8], after: [u8]) {
   patch = patch_of(before, after)
   for i in 0..patch.passages.size { expect patch.removed(i) != patch.added(i) }

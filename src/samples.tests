@@ -1,4 +1,5 @@
 // Generated texts for tests. They're built from few fragments, so that two have much in common.
+import ./changed_files { Versions }
 import ./compare
 import ./patch { Patch }
 
@@ -30,4 +31,24 @@ pub fn spelled(patch: Patch) -> List<Text> {
     patch.passages.size,
     i => "{patch.removed(i).utf8_lossy()}>{patch.added(i).utf8_lossy()}",
   )
+}
+
+pub fn versions(name: Str, expected: Str?, actual: Str?) -> Versions {
+  Versions {
+    name,
+    expected: expected.map(text => copy text.bytes),
+    actual: actual.map(text => copy text.bytes),
+  }
+}
+
+// A file on both sides, either of which may be absent.
+pub data SampleFile { expected: List<Fragment>?, actual: List<Fragment>? }
+
+// Names each file by its position.
+pub fn versions_of(files: [SampleFile]) -> List<Versions> {
+  List.filled_by(files.size, i => Versions {
+    name: i.zero_pad(4),
+    expected: files[i].expected.map(fragments => text_of(fragments)),
+    actual: files[i].actual.map(fragments => text_of(fragments)),
+  })
 }

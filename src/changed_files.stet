@@ -1,0 +1,93 @@
+// A snapshot that differs from its actual output, which may also be new or have lost its output.
+import ./align
+import ./compare
+import ./patch { Patch }
+import ./phrases
+
+// What the two folders hold under one name.
+pub data Versions { name: Text, expected: List<u8>?, actual: List<u8>? }
+
+// A `new` file is only in the actual folder, and a `missing` one is only in the expected folder.
+pub type Kind = text | binary | new | missing
+
+pub type ChangedFile {
+  pub readonly name: Text,
+  pub readonly kind: Kind,
+  pub readonly patch: Patch,
+  pub readonly lines: List<Int>,  // the line of the expected text on which each passage starts
+} where kind is :text or patch.passages.size == 1
+
+// Compares each pair of versions that differ. The result is sorted by name.
+pub fn compare_all(take all_versions: List<Versions>) -> List<ChangedFile> {
+  var files = List<ChangedFile>(), text_names = List<Text>(), text_patches = List<Patch>()
+  for versions in take all_versions {
+    if versions.expected == versions.actual { continue }
+    kind = kind_of(versions)
+    Versions { name, expected, actual } = take versions
+    before = expected else []
+    after = actual else []
+    passages = if kind is :text {
+      compare.changes(before, after)
+    } else {
+      [compare.whole(before, after)]
+    }
+
+    patch = Patch.checked(before, after, passages) else panic("a difference in {name} was missed")
+    if kind is :text {
+      text_names.push(name)
+      text_patches.push(patch)
+    } else {
+      files.push(changed_file(name, kind, patch))
+    }
+  }
+
+  align.align(edit text_patches)
+  phrases.regroup(edit text_patches)
+  for index, patch in take text_patches {
+    files.push(changed_file(text_names[index], :text, patch))
+  }
+
+  files.sort_by(file => file.name[..])
+  files
+}
+
+fn kind_of(versions: Versions) -> Kind {
+  before = versions.expected else return :new
+  after = versions.actual else return :missing
+  if is_binary(before) or is_binary(after) { :binary } else { :text }
+}
+
+pub fn is_binary(contents: [u8]) -> Bool { contents.has(0) }
+
+fn changed_file(take name: Text, kind: Kind, take patch: Patch) -> ChangedFile {
+  var lines = List<Int>(), line = 1
+  for index in 0..patch.passages.size {
+    line += line_breaks(patch.unchanged(index))
+    lines.push(line)
+    line += line_breaks(patch.removed(index))
+  }
+
+  ChangedFile { name, kind, patch, lines }
+}
+
+pub fn line_breaks(text: [u8]) -> Int { text.count(byte => byte == '\n') }
+
+// Returns what the expected file should hold when these passages are accepted, or none if there
+// should be no such file.
+pub fn ChangedFile.contents(self, accepted: [Bool]) -> List<u8>? {
+  require accepted.size == @patch.passages.size
+  claim if @kind is :text { result == @patch.apply(accepted) }
+
+  // With every change accepted, it's the actual file, or gone if there is none.
+  claim if accepted.all(flag => flag) {
+    if @kind is :missing { result is none } else { result == @patch.after }
+  }
+
+  // With none accepted, it's the file that was read, or absent if there was none.
+  claim if accepted.all(flag => not flag) {
+    if @kind is :new { result is none } else { result == @patch.before }
+  }
+
+  if (@kind is :new and not accepted[0]) or (@kind is :missing and accepted[0]) { return none }
+  @patch.apply(accepted)
+}
