@@ -91,3 +91,11 @@ pub fn ChangedFile.contents(self, accepted: [Bool]) -> List<u8>? {
   if (@kind is :new and not accepted[0]) or (@kind is :missing and accepted[0]) { return none }
   @patch.apply(accepted)
 }
+
+// Returns the expected text on each side of a passage, as far as the line goes, up to `max_bytes`.
+pub fn ChangedFile.surroundings(self, index: Size, max_bytes: Size) -> ([u8], [u8]) {
+  span = @patch.passages[index].before
+  (earlier, line_start) = @patch.before[..span.start].last_items(max_bytes).cut_last('\n')
+  (line_end, _) = @patch.before[span.end..].first_items(max_bytes).cut('\n')
+  (line_start else earlier, line_end)
+}

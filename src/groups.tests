@@ -1,0 +1,63 @@
+import ./changed_files { Versions, compare_all }
+import ./samples { SampleFile, versions, versions_of }
+
+fn comparison_of(take files: List<Versions>) -> Comparison { Comparison.new(compare_all(files)) }
+
+fn summary(comparison: Comparison) -> List<Text> {
+  comparison.groups.map(found => {
+    change = comparison.change(found.members[0])
+    odd = if comparison.is_odd(found) { " odd" } else { "" }
+    "{change.kind} {change.removed.utf8_lossy()}>{change.added.utf8_lossy()}"
+      + " {found.members.size} in {found.file_count}{odd}"
+  })
+}
+
+test "one edit to three hundred snapshots is one group, and the odd ones are apart" {
+  var files = List.filled_by(300, i => {
+    versions(
+      "f{i}",
+      "id {i}\n<p color={i}>color {i}</p>\n",
+      "id {i}\n<p colour={i}>colour {i}</p>\n",
+    )
+  })
+
+  files.push(versions("typo", "my color\n", "my colur\n"))
+  files.push(versions("total", "color: total 5\n", "colour: total 6\n"))
+  expect summary(comparison_of(files))
+    == ["text color>colour 601 in 301", "text 5>6 1 in 1 odd", "text color>colur 1 in 1 odd"]
+}
+
+test "missing files are one group, and new ones are grouped by their contents" {
+  comparison = comparison_of([
+    versions("a", "one", none),
+    versions("b", "two", none),
+    versions("c", none, "x"),
+    versions("d", none, "x"),
+    versions("e", none, "y"),
+    versions("f", "", "y"),
+  ])
+  expect summary(comparison)
+    == ["missing > 2 in 2", "new >x 2 in 2", "new >y 1 in 1 odd", "text >y 1 in 1 odd"]
+}
+
+test "the member in unusual surroundings is listed first, and is among the examples" {
+  usual = ("color: red", "colour: red")
+  texts = [usual, usual, ("import color", "import colour"), usual]
+  comparison = comparison_of(List.filled_by(4, i => versions("f{i}", texts[i].0, texts[i].1)))
+  expect comparison.groups[0].members == [2, 0, 1, 3]
+  expect comparison.groups[0].examples == [0, 2]
+}
+
+test "each passage is listed once, in its own group" (samples: List<SampleFile>) {
+  comparison = comparison_of(versions_of(samples))
+  var listed = List<PassageId>()
+  for found in comparison.groups {
+    expect found.members.all(id => comparison.group_of[id] == found.number)
+    expect found.examples.all(id => found.members.has(id))
+    listed.extend(found.members)
+  }
+
+  count = comparison.files.sum(file => file.patch.passages.size)
+  expect listed.sorted() == List.filled_by(count, id => id)
+  for id, place in comparison.places { expect comparison.first_ids[place.file] + place.index == id }
+}
