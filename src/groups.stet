@@ -24,6 +24,7 @@ pub type Comparison {
   pub readonly first_ids: List<PassageId>,  // by file
   pub readonly groups: List<Group>,         // the largest first
 }
+  claim @group_of.size == @places.size and every number in @group_of { number < @groups.size }
 
 // A group is odd if the largest has at least this many times as many members.
 const odd_ratio = 10
@@ -33,7 +34,6 @@ const surrounding_bytes = 30
 
 pub fn Comparison.new(take files: List<ChangedFile>) -> Comparison {
   // Two passages are in one group exactly when they make the same change.
-  claim result.group_of.size == result.places.size
   claim every a in 0..result.places.size {
     every b in 0..result.places.size {
       (result.group_of[a] == result.group_of[b]) == (result.change(a) == result.change(b))
@@ -83,6 +83,8 @@ fn numbered<K: Key + Copy>(keys: [K]) -> List<Size> {
 }
 
 fn groups_by_size(files: [ChangedFile], places: [Place], group_of: [Size]) -> List<Group> {
+  claim every number in group_of { number < result.size }
+
   var members = List<List<PassageId>>()
   for id, number in group_of {
     members.grow_to(number + 1, [])

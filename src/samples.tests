@@ -1,7 +1,9 @@
 // Generated texts for tests. They're built from few fragments, so that two have much in common.
-import ./changed_files { Versions }
+import ./changed_files { Versions, compare_all }
 import ./compare
+import ./groups { Comparison }
 import ./patch { Patch }
+import ./review { Review }
 
 pub table Fragment | text: Str {
   color            | "color"
@@ -51,4 +53,16 @@ pub fn versions_of(files: [SampleFile]) -> List<Versions> {
     expected: files[i].expected.map(fragments => text_of(fragments)),
     actual: files[i].actual.map(fragments => text_of(fragments)),
   })
+}
+
+pub fn review_of(take files: List<Versions>) -> Review {
+  Review.new(Comparison.new(compare_all(files)))
+}
+
+// Group 0 is color to colour, in passages 0, 1 and 3. Group 1 is 5 to 6, in passage 2.
+pub fn color_files() -> List<Versions> {
+  [
+    versions("a.snap", "a color here\n", "a colour here\n"),
+    versions("sub/b.snap", "color is 5\nend color\n", "colour is 6\nend colour\n"),
+  ]
 }

@@ -1,0 +1,131 @@
+// What has been decided about each passage, and which decisions are in the expected files so far.
+import ./groups { Comparison, Group, PassageId }
+
+pub type Verdict = undecided | accepted | rejected
+
+// A group, by its number, or one of its members.
+pub type Target = group(Size) | passage(PassageId)
+
+pub type Review {
+  pub readonly comparison: Comparison,
+  of_group: List<Verdict>,
+  of_passage: List<Verdict>,              // overrides the group's, unless it's undecided
+  written: List<Bool>,                    // by passage, whether the expected file has its new text
+  history: List<(Target, Verdict)> = [],  // what each decision replaced
+}
+  claim @of_group.size == @comparison.groups.size
+  claim @of_passage.size == @comparison.places.size and @written.size == @of_passage.size
+
+pub fn Review.new(take comparison: Comparison) -> Review {
+  claim every id in 0..comparison.places.size {
+    result.verdict(id) is :undecided and not result.is_written(id)
+  }
+
+  Review {
+    of_group: List.filled(comparison.groups.size, Verdict.undecided),
+    of_passage: List.filled(comparison.places.size, Verdict.undecided),
+    written: List.filled(comparison.places.size, false),
+    comparison,
+  }
+}
+
+pub fn Review.verdict(self, id: PassageId) -> Verdict {
+  if @has_own_verdict(id) { @of_passage[id] } else { @of_group[@comparison.group_of[id]] }
+}
+
+pub fn Review.has_own_verdict(self, id: PassageId) -> Bool { @of_passage[id] is not :undecided }
+
+pub fn Review.is_written(self, id: PassageId) -> Bool { @written[id] }
+
+// A member that has its own verdict keeps it when its group gets one, in whichever order those were
+// given. To make it follow the group again, set it to undecided.
+pub fn Review.decide(edit self, target: Target, verdict: Verdict) {
+  // A decision about a group reaches all of its members but the exceptions, and no other passage.
+  claim if target is :group(number) {
+    every id in 0..@of_passage.size {
+      @verdict(id)
+        == if @comparison.group_of[id] == number and not (old self).has_own_verdict(id) {
+          verdict
+        } else {
+          (old self).verdict(id)
+        }
+    }
+  }
+
+  // A decision about one member reaches no other.
+  claim if target is :passage(chosen) {
+    (verdict is :undecided or @verdict(chosen) == verdict)
+      and every id in 0..@of_passage.size { id == chosen or @verdict(id) == (old self).verdict(id) }
+  }
+
+  claim identical(@comparison, old @comparison) and @written == old @written
+
+  previous = @swap_verdict(target, verdict)
+  if previous != verdict { @history.push((target, previous)) }
+}
+
+// Takes back the latest decision, and returns what it was about.
+pub fn Review.undo(edit self) -> Target? {
+  (target, previous) = try @history.pop()
+  _ = @swap_verdict(target, previous)
+  target
+}
+
+fn Review.swap_verdict(edit self, target: Target, verdict: Verdict) -> Verdict {
+  match target {
+    :group(number) => replace(edit @of_group[number], verdict)
+    :passage(id) => replace(edit @of_passage[id], verdict)
+  }
+}
+
+// For each of a file's passages, whether it's accepted.
+pub fn Review.accepted_in(self, file: Size) -> List<Bool> {
+  first = @comparison.first_ids[file]
+  count = @comparison.files[file].patch.passages.size
+  List.filled_by(count, index => @verdict(first + index) is :accepted)
+}
+
+// For each of a file's passages, whether it's in the expected file.
+pub fn Review.written_in(self, file: Size) -> [Bool] {
+  first = @comparison.first_ids[file]
+  @written[first..first + @comparison.files[file].patch.passages.size]
+}
+
+// Records that a file now holds its accepted passages, and no others.
+pub fn Review.mark_written(edit self, file: Size) {
+  first = @comparison.first_ids[file]
+  for index, is_accepted in @accepted_in(file) { @written[first + index] = is_accepted }
+}
+
+// Whether a write would change this file. It also would after a written passage is taken back.
+pub fn Review.needs_writing(self, file: Size) -> Bool { @accepted_in(file) != @written_in(file) }
+
+pub fn Review.files_to_write(self) -> List<Size> {
+  List.filled_by(@comparison.files.size, file => Size(file)).filter(file => @needs_writing(file))
+}
+
+// How many passages have each verdict, and how many a write would change.
+pub data Tally { undecided: Int = 0, accepted: Int = 0, rejected: Int = 0, unwritten: Int = 0 }
+
+pub fn Review.total(self) -> Tally {
+  var tally = Tally {}
+  for id in 0..@written.size { @add_to(edit tally, id) }
+  tally
+}
+
+pub fn Review.tally(self, group: Group) -> Tally {
+  var tally = Tally {}
+  for id in group.members { @add_to(edit tally, id) }
+  tally
+}
+
+fn Review.add_to(self, edit tally: Tally, id: PassageId) {
+  verdict = @verdict(id)
+  match verdict {
+    :undecided => tally.undecided += 1
+    :accepted => tally.accepted += 1
+    :rejected => tally.rejected += 1
+  }
+
+  if (verdict is :accepted) != @written[id] { tally.unwritten += 1 }
+}
