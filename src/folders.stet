@@ -1,0 +1,100 @@
+// Reads the expected and actual folders.
+import file_trees
+import io
+import system { FileKind }
+import ./changed_files { Versions }
+
+// A name that couldn't be compared. Nothing at or below it is ever written.
+pub data Skipped { name: Text, reason: Text }
+
+pub data Scan { differing: List<Versions> = [], equal_count: Size = 0, skipped: List<Skipped> = [] }
+
+// Fails only if one of the two folders can't be listed at all.
+pub fn scan(expected: Path, actual: Path) -> Scan {
+  var found = Scan {}, unreadable = Map<Text, Text>()
+  in_expected = entries(expected, "expected", edit unreadable)
+  in_actual = entries(actual, "actual", edit unreadable)
+
+  var names = Set.of(in_expected.keys() + in_actual.keys()).keys(), skipped_names = Set<Text>()
+  names.sort()  // A folder comes before what's in it.
+  for name in names {
+    // What's in a folder that can't be read mustn't look as if it had gone.
+    if is_below_any(name, skipped_names) { continue }
+
+    kinds = (in_expected.get(name), in_actual.get(name))
+    versions = {
+      if unreadable.get(name) is some(reason) { fail NotCompared { reason } }
+      if is_folder(kinds.0, kinds.1) { continue }
+      Versions {
+        name,
+        expected: if kinds.0 is none { none } else { contents(expected, "expected", name) },
+        actual: if kinds.1 is none { none } else { contents(actual, "actual", name) },
+      }
+    } catch e {
+      found.skipped.push(Skipped { name, reason: e.reason })
+      skipped_names.add(name)
+      continue
+    }
+
+    if versions.expected == versions.actual {
+      found.equal_count += 1
+    } else {
+      found.differing.push(versions)
+    }
+  }
+
+  found
+}
+
+type NotCompared { reason: Text }
+
+// Lists a tree, and adds the folders that it can't enter to `unreadable`, each with the reason.
+fn entries(folder: Path, side: Str, edit unreadable: Map<Text, Text>) -> Map<Text, FileKind> {
+  all = io.walk(folder, enter: name => not is_ignored(name), on_failure: (name, e) => {
+    unreadable[name] = unreadable_reason(side, e)
+  })
+
+  Map.of(all.filter(entry => not is_ignored(entry.name)), entry => (entry.name, entry.stat.kind))
+}
+
+// Neither a repository's own files nor what an interrupted save left behind is a snapshot.
+fn is_ignored(name: Str) -> Bool {
+  (first, last) = name.cut_last('/')
+  own_name = last else first
+  own_name == ".git" or file_trees.is_unfinished(own_name)
+}
+
+fn is_below_any(name: Str, folders: Set<Text>) -> Bool {
+  var rest = name
+  while rest.cut_last('/') is (parent, some(_)) {
+    if folders.has(parent) { return true }
+    rest = parent
+  }
+
+  false
+}
+
+// Fails unless a name is a folder wherever it exists, or a plain file wherever it exists.
+fn is_folder(expected: FileKind?, actual: FileKind?) -> Bool {
+  match (expected, actual) {
+    (some(:file) | none, some(:file) | none) => false
+    (some(:folder) | none, some(:folder) | none) => true
+    (some(:file | :folder), some(:file | :folder)) => {
+      fail NotCompared { reason: "a file on one side and a folder on the other" }
+    }
+    else => fail NotCompared { reason: "a link or a special file" }
+  }
+}
+
+fn contents(folder: Path, side: Str, name: Str) -> List<u8> {
+  io.read(path_in(folder, name)) catch e { fail NotCompared { reason: unreadable_reason(side, e) } }
+}
+
+fn unreadable_reason(side: Str, e: io.Error) -> Text {
+  "can't be read in the {side} folder: {e.reason}"
+}
+
+// The path of a name that `scan` found. No link can lead it out of the folder.
+pub fn path_in(folder: Path, name: Str) -> Path {
+  folder.inside(name) else panic("a listing has only plain relative names")
+}

@@ -1,0 +1,127 @@
+import file_details
+import system { FakeDisk }
+import ./changed_files { Versions }
+import ./samples { SampleFile, color_files, review_of, versions, versions_of }
+
+with Fs, Disk, FileInfo, FileControl = FakeDisk.new()
+
+// Puts the expected files in the folder e.
+fn start(files: [Versions]) -> Review {
+  io.make_folders("e")
+  for file in files {
+    if file.expected is some(contents) { Fs.files["e/{file.name}"] = contents }
+  }
+
+  review_of(copy files)
+}
+
+fn on_disk(name: Str) -> List<u8>? { copy try Fs.files.get("e/{name}") }
+
+fn accept_all(edit review: Review) {
+  for number in 0..review.comparison.groups.size { review.decide(:group(number), :accepted) }
+}
+
+fn every_kind() -> List<Versions> {
+  [versions("edit", "a", "b"), versions("gone", "x", none), versions("new/deep/file", none, "y")]
+}
+
+test "a file is written in stages, and a written passage can be taken back" {
+  var review = start(color_files())
+  review.decide(:group(0), :accepted)
+  expect write_accepted(edit review, "e") == Outcome { written: 2 }
+  expect on_disk("sub/b.snap") == "colour is 5\nend colour\n".bytes
+
+  review.decide(:group(1), :accepted)
+  expect write_accepted(edit review, "e") == Outcome { written: 1 }
+  expect on_disk("sub/b.snap") == "colour is 6\nend colour\n".bytes
+
+  review.decide(:group(0), :rejected)
+  expect write_accepted(edit review, "e") == Outcome { written: 2 }
+  expect on_disk("sub/b.snap") == "color is 6\nend color\n".bytes
+}
+
+test "a file that was altered is left alone, and the others are written" {
+  files = every_kind()
+  altered = each(0..3)
+  var review = start(files)
+  accept_all(edit review)
+  Fs.files["e/{files[altered].name}"] = copy "z".bytes
+  expect write_accepted(edit review, "e")
+    == Outcome { written: 2, refused: Map.of_pairs([(altered, "altered since it was shown")]) }
+  for i, file in files {
+    expect on_disk(file.name) == if i == altered { some(copy "z".bytes) } else { file.actual }
+  }
+
+  expect review.files_to_write() == [altered]
+}
+
+test "a file that was altered after a write is left alone by the next" {
+  var review = start(color_files())
+  review.decide(:group(0), :accepted)
+  _ = write_accepted(edit review, "e")
+  io.save("e/sub/b.snap", "color is 5\nend color\n")  // as a checkout would
+  review.decide(:group(1), :accepted)
+  expect write_accepted(edit review, "e").refused.has(1)
+  expect on_disk("sub/b.snap") == "color is 5\nend color\n".bytes
+}
+
+test "a file that was deleted isn't brought back" {
+  var review = start(every_kind())
+  accept_all(edit review)
+  io.remove("e/edit")
+  expect write_accepted(edit review, "e").refused.get(0) == "altered since it was shown"
+  expect on_disk("edit") is none
+}
+
+test "a write that fails can be tried again, and keeps the file's permissions" {
+  var review = start([versions("f", "a", "b")])
+  file_details.chmod("e/f", 0o750)
+  accept_all(edit review)
+  Fs.free_bytes = 0
+  expect write_accepted(edit review, "e").refused.get(0) is some(why)
+    and why.starts_with("can't be written")
+  expect on_disk("f") == "a".bytes
+  Fs.free_bytes = 1 << 20
+  expect write_accepted(edit review, "e") == Outcome { written: 1 }
+  expect file_details.metadata_of(io.open("e/f")).mode & 0o777 == 0o750
+}
+
+test "a power cut leaves each file old or new" {
+  files = every_kind()
+  for file in files {
+    if file.expected is some(contents) {
+      io.make_folders("e")
+      io.save("e/{file.name}", contents)
+    }
+  }
+
+  var review = review_of(files)
+  accept_all(edit review)
+  changes = each(0..=30)
+  Disk.power_loss_after = changes
+  outcome = write_accepted(edit review, "e")
+  if changes == 30 { expect outcome.written == 3 }  // So no moment was left out.
+
+  Disk.restart(each(0..4))
+  for i, file in files {
+    expect on_disk(file.name) == file.actual
+      or (on_disk(file.name) == file.expected and outcome.refused.has(i))
+  }
+}
+
+test "groups accepted in any order end as the actual files" (
+  samples: List<SampleFile>,
+  choices: List<u8>,
+) {
+  files = versions_of(samples)
+  var review = start(files)
+  group_count = review.comparison.groups.size
+  for choice in choices.first_items(min(group_count, 4)) {
+    review.decide(:group(choice % group_count), :accepted)
+    expect write_accepted(edit review, "e").refused.is_empty()
+  }
+
+  accept_all(edit review)
+  expect write_accepted(edit review, "e").refused.is_empty()
+  for file in files { expect on_disk(file.name) == file.actual }
+}
