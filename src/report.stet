@@ -1,0 +1,74 @@
+// The list to investigate: every difference that's left, one on each line.
+import ./changed_files { line_breaks }
+import ./folders { Skipped }
+import ./groups { PassageId }
+import ./review { Review }
+import ./wording { describe, visible }
+
+const quotation_columns = 60
+
+// Returns the passages that aren't both accepted and written.
+pub fn unsettled(review: Review) -> List<PassageId> {
+  claim every id in 0..review.comparison.places.size {
+    result.has(id) == not (review.verdict(id) is :accepted and review.is_written(id))
+  }
+
+  var ids = List<PassageId>()
+  for id in 0..review.comparison.places.size {
+    if review.verdict(id) is not :accepted or not review.is_written(id) { ids.push(id) }
+  }
+
+  ids
+}
+
+// The lines look like a compiler's messages, so that an editor can go to each. The members of a
+// group are together. `refused` says, by file, why the last write left it out.
+pub fn to_investigate(
+  review: Review,
+  refused: Map<Size, Text>,
+  skipped: [Skipped],
+  expected_folder: Str,
+) -> List<Text> {
+  comparison = review.comparison
+  prefix = expected_folder.trim_suffix("/") + "/"
+  line_of = current_lines(review)
+  var ids = unsettled(review)
+  ids.sort_by_int(id => comparison.group_of[id])
+  ids.map(id => {
+    path = visible(prefix + comparison.file_of(id).name)
+    change = describe(comparison.change(id), quotation_columns)
+    "{path}:{line_of[id]}: {status(review, refused, id)}: {change}"
+  }) + skipped.map(entry => "{visible(prefix + entry.name)}: not compared: {entry.reason}")
+}
+
+fn status(review: Review, refused: Map<Size, Text>, id: PassageId) -> Text {
+  verdict = review.verdict(id)
+  if verdict is not :accepted and not review.is_written(id) { return verdict.name }
+  state = if review.is_written(id) {
+    "{verdict} but still written"
+  } else {
+    "accepted but not written"
+  }
+
+  if refused.get(review.comparison.places[id].file) is some(reason) {
+    "{state} ({reason})"
+  } else {
+    state
+  }
+}
+
+// The line of each passage in its expected file, where those that were written may have moved it.
+fn current_lines(review: Review) -> List<Int> {
+  var lines = List<Int>()
+  for file, changed in review.comparison.files {
+    var shift = 0
+    for index, is_written in review.written_in(file) {
+      lines.push(changed.lines[index] + shift)
+      if is_written {
+        shift += line_breaks(changed.patch.added(index)) - line_breaks(changed.patch.removed(index))
+      }
+    }
+  }
+
+  lines
+}
