@@ -1,15 +1,12 @@
 // What the screen shows, and what each key does.
 import extra/term_ui as ui
-import extra/tui { Run, Style }
+import extra/tui { Frame, Run, Style }
 import ./app { App }
-import ./groups { Group }
+import ./excerpt { Room, Row }
+import ./groups { Comparison, Group, PassageId }
 import ./review { Tally }
+import ./styles { bad, good, muted, strong, unusual }
 import ./wording
-
-const muted = Style { dim: true }
-const good = Style { color: :green }
-const bad = Style { color: :red }
-const unusual = Style { color: :yellow, bold: true }
 
 // This runs again after every key, so the state changes only inside a handler.
 pub fn show(edit app: App) {
@@ -19,7 +16,7 @@ pub fn show(edit app: App) {
   })
 
   header(app)
-  ui.with_size((columns, _) => groups_screen(edit app, columns))
+  ui.with_size((columns, rows) => groups_screen(edit app, columns, rows))
   if app.notice is some(notice) {
     ui.text(notice.text, style: if notice.is_warning { unusual } else { good })
   }
@@ -40,10 +37,7 @@ pub fn show(edit app: App) {
 fn header(app: App) {
   total = app.review.total()
   var runs: List<Run> = [
-    Run {
-      text: " {app.review.comparison.files.size.with_noun("file")}:",
-      style: Style { bold: true },
-    },
+    Run { text: " {app.review.comparison.files.size.with_noun("file")}:", style: strong },
     Run { text: "  {total.accepted.with_commas()} accepted", style: good },
     Run { text: "  {total.rejected.with_commas()} rejected", style: bad },
     Run { text: "  {total.undecided.with_commas()} undecided" },
@@ -67,14 +61,71 @@ fn picker(name: Str, count: Size, selected: Size, item: fn(Size)) -> Size {
   position
 }
 
-fn groups_screen(edit app: App, columns: Size) {
+fn groups_screen(edit app: App, columns: Size, rows: Size) {
   groups = app.review.comparison.groups[..]
   var selected = app.group_at
-  ui.panel("Group {selected + 1} of {groups.size.with_commas()}", () => {
-    selected = picker("groups", groups.size, selected, i => group_row(app, groups[i], columns))
-  })
+  ui.panel(
+    "Group {selected + 1} of {groups.size.with_commas()}",
+    height: list_height(groups.size, rows),
+    () => {
+      selected = picker("groups", groups.size, selected, i => group_row(app, groups[i], columns))
+    },
+  )
 
   app.group_at = selected
+  examples_panel(app.review.comparison, app.group())
+}
+
+// A list and its border take up to half of the rows.
+fn list_height(count: Size, rows: Size) -> ui.Length { :fixed(min(count + 2, max(rows / 2, 3))) }
+
+// Shows as many examples as fit. The second is the rarest, which is the likeliest to be a mistake.
+fn examples_panel(comparison: Comparison, group: Group) {
+  count = group.examples.size
+  title = if count > 1 {
+    "Examples, from {count.with_commas()} different surroundings"
+  } else if group.members.size > 1 {
+    "Example: all {group.members.size.with_commas()} have the same surroundings"
+  } else {
+    "The only one"
+  }
+
+  ui.panel(title, height: :fill, padding: (1, 0), () => ui.canvas((edit frame) => {
+    room = if count == 1 {
+      room_for_one(frame)
+    } else {
+      Room { columns: frame.columns, context_lines: 0, changed_lines: 3 }
+    }
+
+    var rows = List<Row>()
+    for turn in 0..count {
+      id = group.examples[if turn == 0 { 0 } else if turn == 1 { count - 1 } else { turn - 1 }]
+      example = passage_rows(comparison, id, room)
+      if turn > 0 and rows.size + example.size > frame.rows { break }
+      rows.append(example)
+    }
+
+    for y, row in rows { frame.put_row(0, y, row) }
+  }))
+}
+
+fn room_for_one(frame: Frame) -> Room {
+  Room {
+    columns: frame.columns,
+    context_lines: min(frame.rows / 5, 3),
+    changed_lines: max(frame.rows / 3, 1),
+  }
+}
+
+fn location(comparison: Comparison, id: PassageId) -> Text {
+  file = comparison.file_of(id)
+  "{wording.visible(file.name)}:{file.lines[comparison.places[id].index]}"
+}
+
+fn passage_rows(comparison: Comparison, id: PassageId, room: Room) -> List<Row> {
+  var rows = excerpt.rows(comparison.file_of(id), comparison.places[id].index, room)
+  rows.insert(0, [Run { text: location(comparison, id), style: styles.file_name }])
+  rows
 }
 
 fn group_row(app: App, group: Group, columns: Size) {

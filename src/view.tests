@@ -38,6 +38,16 @@ test "each group is shown with its count" {
   expect screen.contains(`· 1× "5" → "6" odd 1 file`)
 }
 
+test "the examples show the selected group's change alone, in its surroundings" {
+  var driver = start(color_files())
+  screen = driver.press("")
+  for row in ["a.snap:1", "- a color here", "+ a colour here", "sub/b.snap:2", "+ colour is 5"] {
+    expect screen.contains(row)
+  }
+
+  expect driver.press("j").contains("+ color is 6")
+}
+
 test "a decision moves on to the next group, and undo comes back" {
   var driver = start(color_files())
   screen = driver.press("ar")
