@@ -1,16 +1,20 @@
 // Where the user is in a review, and what each of her commands does.
-import ./groups { Group }
+import ./groups { Group, PassageId }
 import ./review { Review, Verdict }
 import ./writing
 
 pub data Notice { text: Text, is_warning: Bool = false }
+
+pub type Screen = groups | members
 
 // The review has at least one group.
 pub data App {
   review: Review,
   expected_folder: Path,
   skipped_count: Size = 0,
-  group_at: Size = 0,  // the selected group's position in the list
+  screen: Screen = :groups,
+  group_at: Size = 0,   // the selected group's position in the list
+  member_at: Size = 0,  // the selected member's position in that group, while it's inspected
   is_asking_to_quit: Bool = false,
   notice: Notice? = none,
   refused: Map<Size, Text> = Map(),  // by file, why the last write left it out
@@ -18,12 +22,25 @@ pub data App {
 
 pub fn App.group(self) -> read Group { @review.comparison.groups[@group_at] }
 
-// Decides the selected group, and moves on to the next that has something undecided.
+pub fn App.member(self) -> PassageId { @group().members[@member_at] }
+
+pub fn App.inspect(edit self) { (@screen, @member_at) = (:members, 0) }
+
+pub fn App.go_back(edit self) { @screen = :groups }
+
+// Decides what's selected.
 pub fn App.decide(edit self, verdict: Verdict) {
+  if @screen is :groups { return @decide_group(verdict) }
+  @review.decide(:passage(@member()), verdict)
+  if verdict is not :undecided and @member_at + 1 < @group().members.size { @member_at += 1 }
+}
+
+// Afterwards, it moves on to the next group that has something undecided.
+fn App.decide_group(edit self, verdict: Verdict) {
   @review.decide(:group(@group().number), verdict)
   if verdict is :undecided { return }
   later = @review.comparison.groups[@group_at..]
-  if later.find_where(group => @review.tally(group).undecided > 0) is some(offset) {
+  if later.find_where(group => @review.tally(group.members).undecided > 0) is some(offset) {
     @group_at += offset
   }
 }
@@ -42,6 +59,11 @@ pub fn App.undo(edit self) {
 
   @group_at = @review.comparison.groups.find_where(group => group.number == number)
     else panic("every group is listed")
+  @screen = :groups
+  if target is :passage(id) {
+    @screen = :members
+    @member_at = @group().members.find(id) else panic("a passage is a member of its group")
+  }
 }
 
 pub fn App.write(edit self) {

@@ -1,5 +1,5 @@
 // What has been decided about each passage, and which decisions are in the expected files so far.
-import ./groups { Comparison, Group, PassageId }
+import ./groups { Comparison, PassageId }
 
 pub type Verdict = undecided | accepted | rejected
 
@@ -113,9 +113,9 @@ pub fn Review.total(self) -> Tally {
   tally
 }
 
-pub fn Review.tally(self, group: Group) -> Tally {
+pub fn Review.tally(self, ids: [PassageId]) -> Tally {
   var tally = Tally {}
-  for id in group.members { @add_to(edit tally, id) }
+  for id in ids { @add_to(edit tally, id) }
   tally
 }
 

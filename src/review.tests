@@ -18,7 +18,7 @@ test "a member's own verdict outlasts its group's, until it's cleared" {
   review.decide(:passage(1), :rejected)
   review.decide(:group(0), :accepted)
   expect verdicts(review) == "arua"
-  expect review.tally(review.comparison.groups[0])
+  expect review.tally(review.comparison.groups[0].members)
     == Tally { accepted: 2, rejected: 1, unwritten: 2 }
   review.decide(:passage(1), :undecided)
   expect verdicts(review) == "aaua"

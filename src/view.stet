@@ -16,7 +16,11 @@ pub fn show(edit app: App) {
   })
 
   header(app)
-  ui.with_size((columns, rows) => groups_screen(edit app, columns, rows))
+  ui.with_size((columns, rows) => match app.screen {
+    :groups => groups_screen(edit app, columns, rows)
+    :members => members_screen(edit app, columns, rows)
+  })
+
   if app.notice is some(notice) {
     ui.text(notice.text, style: if notice.is_warning { unusual } else { good })
   }
@@ -24,6 +28,8 @@ pub fn show(edit app: App) {
   if ui.is_pressed(:char('a'), help: "accept") { app.decide(:accepted) }
   if ui.is_pressed(:char('r'), help: "reject") { app.decide(:rejected) }
   if ui.is_pressed(:char('c'), help: "clear") { app.decide(:undecided) }
+  if app.screen is :groups and ui.is_pressed(:enter, help: "inspect") { app.inspect() }
+  if app.screen is not :groups and ui.is_pressed(:escape, help: "back") { app.go_back() }
   if ui.is_pressed(:char('u'), help: "undo") { app.undo() }
   if ui.is_pressed(:char('w'), help: "write") { app.write() }
   if ui.is_pressed(:char('q'), help: "quit") {
@@ -133,7 +139,7 @@ fn group_row(app: App, group: Group, columns: Size) {
   count_width = comparison.groups[0].members.size.with_commas().size
   change = comparison.change(group.members[0])
   ui.row(gap: 1, () => {
-    verdict_label(app.review.tally(group))
+    verdict_label(app.review.tally(group.members))
     ui.label("{group.members.size.with_commas().pad_start(count_width)}×", style: Style {
       bold: true,
     })
@@ -154,6 +160,67 @@ fn verdict_label(tally: Tally) {
   }
 
   ui.label(text, style: style, width: :fixed(10))
+}
+
+fn members_screen(edit app: App, columns: Size, rows: Size) {
+  comparison = app.review.comparison
+  members = app.group().members[..]
+  var selected = app.member_at
+  change = wording.describe(comparison.change(members[0]), max(columns / 2 - 20, 10))
+  title = "Member {selected + 1} of {members.size.with_commas()}: {change}"
+  ui.panel(title, height: list_height(members.size, rows), () => {
+    selected = picker("members", members.size, selected, i => member_row(app, members[i], columns))
+  })
+
+  id = members[selected]
+  others = comparison.file_of(id).patch.passages.size - 1
+  about_file = if others == 0 {
+    "The only change"
+  } else {
+    "One of {(others + 1).with_commas()} changes"
+  }
+
+  ui.panel("{about_file} in this file", height: :fill, padding: (1, 0), () => {
+    ui.canvas((edit frame) => {
+      for y, row in passage_rows(comparison, id, room_for_one(frame)) { frame.put_row(0, y, row) }
+    })
+  })
+
+  app.member_at = selected
+}
+
+// A star marks a member that has a verdict of its own.
+fn member_row(app: App, id: PassageId, columns: Size) {
+  comparison = app.review.comparison
+  file = comparison.file_of(id)
+  index = comparison.places[id].index
+  (lead, trail) = excerpt.around(file, index, columns / 3)
+  ui.row(gap: 1, () => {
+    verdict_label(app.review.tally([id]))
+    ui.label(if app.review.has_own_verdict(id) { "*" } else { " " })
+    ui.label(
+      last_columns(location(comparison, id), columns / 3),
+      style: styles.file_name,
+      width: :fixed(columns / 3),
+    )
+    ui.styled_text(
+      [
+        Run { text: lead.trim_start() },
+        Run {
+          text: wording.clipped(file.patch.added(index), columns / 4),
+          style: Style { ..good, underline: true },
+        },
+        Run { text: trail },
+      ],
+      wraps: false,
+      width: :fill,
+    )
+  })
+}
+
+// The end of a path says more than its start.
+fn last_columns(text: Str, columns: Size) -> Text {
+  if text.size <= columns { text } else { "…" + text.last_bytes(max(columns - 1, 0)) }
 }
 
 fn quit_dialog(edit app: App) {

@@ -2,7 +2,7 @@
 import io
 import system { FakeDisk }
 import ./changed_files { Versions }
-import ./samples { color_files, review_of }
+import ./samples { SampleFile, color_files, review_of, versions_of }
 
 with Fs, Disk, FileInfo, FileControl = FakeDisk.new()
 
@@ -55,6 +55,45 @@ test "a decision moves on to the next group, and undo comes back" {
   expect driver.press("uu").contains("4 undecided") and driver.app.group_at == 0
   expect driver.press("u").contains("nothing to undo")
   expect driver.press("jakc").contains("1 accepted 0 rejected 3 undecided")
+}
+
+test "a member that's rejected stays out when its group is accepted" {
+  var driver = start(color_files())
+  var screen = driver.press("\r")
+  expect screen.contains(`Member 1 of 3: "color" → "colour"`)
+  expect screen.contains("a.snap:1 a colour here")
+    and screen.contains("The only change in this file")
+
+  screen = driver.press("jr")
+  expect screen.contains("✗ rejected * sub/b.snap:1") and screen.contains("One of 3 changes")
+  expect driver.press(escape).contains("… partly 3×")
+  expect driver.press("aw").contains("± mixed 3×")
+  expect Fs.files["e/sub/b.snap"] == "color is 5\nend colour\n"
+  expect driver.press("uu").contains("Member 2 of 3")
+}
+
+test "any keys on a screen of any size write only what's accepted" (
+  samples: List<SampleFile>,
+  choices: List<u8>,
+  columns: u8,
+  rows: u8,
+) {
+  var driver = start(color_files() + versions_of(samples.first_items(4)))
+  driver.session.resize((columns / 2, rows / 6))
+  _ = driver.press("")
+  for choice in choices.first_items(30) {
+    events = driver.session.active_events()
+    driver.session.send_event(events[choice % events.size])
+    _ = driver.press("")
+  }
+
+  driver.app.write()
+  review = driver.app.review
+  for file, changed in review.comparison.files {
+    first = review.comparison.first_ids[file]
+    accepted = List.filled_by(changed.lines.size, i => review.verdict(first + i) is :accepted)
+    expect Fs.files.get("e/{changed.name}") == changed.contents(accepted)
+  }
 }
 
 test "nothing is written until w is pressed" {
