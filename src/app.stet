@@ -1,11 +1,12 @@
 // Where the user is in a review, and what each of her commands does.
 import ./groups { Group, PassageId }
 import ./review { Review, Verdict }
+import ./whole_file
 import ./writing
 
 pub data Notice { text: Text, is_warning: Bool = false }
 
-pub type Screen = groups | members
+pub type Screen = groups | members | file(whole_file.Page)
 
 // The review has at least one group.
 pub data App {
@@ -24,14 +25,25 @@ pub fn App.group(self) -> read Group { @review.comparison.groups[@group_at] }
 
 pub fn App.member(self) -> PassageId { @group().members[@member_at] }
 
-pub fn App.inspect(edit self) { (@screen, @member_at) = (:members, 0) }
+// Goes from a group to its members, and from a member to its file.
+pub fn App.inspect(edit self) {
+  if @screen is :groups {
+    (@screen, @member_at) = (:members, 0)
+  } else {
+    place = @review.comparison.places[@member()]
+    @screen = :file(whole_file.page(@review.comparison.files[place.file], place.index))
+  }
+}
 
-pub fn App.go_back(edit self) { @screen = :groups }
+pub fn App.go_back(edit self) {
+  @screen = if @screen is :file(_) { :members } else { :groups }
+}
 
 // Decides what's selected.
 pub fn App.decide(edit self, verdict: Verdict) {
   if @screen is :groups { return @decide_group(verdict) }
   @review.decide(:passage(@member()), verdict)
+  @screen = :members
   if verdict is not :undecided and @member_at + 1 < @group().members.size { @member_at += 1 }
 }
 

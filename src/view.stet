@@ -6,6 +6,7 @@ import ./excerpt { Room, Row }
 import ./groups { Comparison, Group, PassageId }
 import ./review { Tally }
 import ./styles { bad, good, muted, strong, unusual }
+import ./whole_file
 import ./wording
 
 // This runs again after every key, so the state changes only inside a handler.
@@ -19,6 +20,7 @@ pub fn show(edit app: App) {
   ui.with_size((columns, rows) => match app.screen {
     :groups => groups_screen(edit app, columns, rows)
     :members => members_screen(edit app, columns, rows)
+    :file(page) => file_screen(location(app.review.comparison, app.member()), page)
   })
 
   if app.notice is some(notice) {
@@ -28,7 +30,7 @@ pub fn show(edit app: App) {
   if ui.is_pressed(:char('a'), help: "accept") { app.decide(:accepted) }
   if ui.is_pressed(:char('r'), help: "reject") { app.decide(:rejected) }
   if ui.is_pressed(:char('c'), help: "clear") { app.decide(:undecided) }
-  if app.screen is :groups and ui.is_pressed(:enter, help: "inspect") { app.inspect() }
+  if app.screen is not :file(_) and ui.is_pressed(:enter, help: "inspect") { app.inspect() }
   if app.screen is not :groups and ui.is_pressed(:escape, help: "back") { app.go_back() }
   if ui.is_pressed(:char('u'), help: "undo") { app.undo() }
   if ui.is_pressed(:char('w'), help: "write") { app.write() }
@@ -221,6 +223,15 @@ fn member_row(app: App, id: PassageId, columns: Size) {
 // The end of a path says more than its start.
 fn last_columns(text: Str, columns: Size) -> Text {
   if text.size <= columns { text } else { "…" + text.last_bytes(max(columns - 1, 0)) }
+}
+
+fn file_screen(title: Str, page: whole_file.Page) {
+  ui.panel(title, padding: (1, 0), () => {
+    ui.scroll_list("file", page.rows.size, i => ui.styled_text(page.rows[i]))
+    if ui.after("open at the passage", 0ms) { ui.scroll_to("file", max(page.marked_row - 3, 0)) }
+    if ui.is_pressed(:char('j')) { ui.scroll_by("file", 1) }
+    if ui.is_pressed(:char('k')) { ui.scroll_by("file", -1) }
+  })
 }
 
 fn quit_dialog(edit app: App) {

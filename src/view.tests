@@ -2,7 +2,7 @@
 import io
 import system { FakeDisk }
 import ./changed_files { Versions }
-import ./samples { SampleFile, color_files, review_of, versions_of }
+import ./samples { SampleFile, color_files, review_of, versions, versions_of }
 
 with Fs, Disk, FileInfo, FileControl = FakeDisk.new()
 
@@ -70,6 +70,17 @@ test "a member that's rejected stays out when its group is accepted" {
   expect driver.press("aw").contains("± mixed 3×")
   expect Fs.files["e/sub/b.snap"] == "color is 5\nend colour\n"
   expect driver.press("uu").contains("Member 2 of 3")
+}
+
+test "a member's file opens at its passage, and it can be decided there" {
+  filler = List.filled_by(100, i => "line {i}\n").join("")
+  var driver =
+    start([versions("f", "top 1\n{filler}sum 5\n{filler}", "top 2\n{filler}sum 6\n{filler}")])
+  screen = driver.press("j\r\r")
+  expect screen.contains(`sum [-5-]{+6+}`) and not screen.contains("top")
+  expect driver.press("\x1b[H").contains(`top [-1-]{+2+}`)
+  expect driver.press(escape).contains("Member 1 of 1")
+  expect driver.press("\ra").contains("✓ accepted * f:102")
 }
 
 test "any keys on a screen of any size write only what's accepted" (
