@@ -1,5 +1,6 @@
 // Finds the smallest changes between two texts: first the lines that differ, and then the words.
 import diff
+import ./matching
 import ./patch { Passage, Span }
 import ./words
 
@@ -10,22 +11,29 @@ pub fn whole(before: [u8], after: [u8]) -> Passage {
 
 // Returns the changes in order. Lines that are added or removed together are one change.
 pub fn changes(before: [u8], after: [u8]) -> List<Passage> {
-  var finder = Finder { before, after }, removed = List<[u8]>(), added = List<[u8]>()
-  for row in diff.lines(before, after, 0) {
-    match row.kind {
-      :removed => removed.push(row.text)
-      :added => added.push(row.text)
-      :same | :collapsed => {
-        finder.compare_lines(removed, added)
-        removed.clear()
-        added.clear()
-        finder.keep(row.text.size)
-      }
-    }
+  old_lines = lines(before)
+  new_lines = lines(after)
+  var finder = Finder { before, after }, next_old: Size = 0, next_new: Size = 0
+  for (i, j) in matching.matches(old_lines, new_lines) {
+    finder.compare_lines(old_lines[next_old..i], new_lines[next_new..j])
+    finder.keep(old_lines[i].size)
+    (next_old, next_new) = (i + 1, j + 1)
   }
 
-  finder.compare_lines(removed, added)
+  finder.compare_lines(old_lines[next_old..], new_lines[next_new..])
   finder.found
+}
+
+// Each line has its ending.
+fn lines(text: [u8]) -> List<[u8]> {
+  var found = List<[u8]>(), rest = text
+  while not rest.is_empty() {
+    size = min(rest.find_or_end('\n') + 1, rest.size)
+    found.push(rest[..size])
+    rest = rest[size..]
+  }
+
+  found
 }
 
 // Goes through both texts from start to end.
@@ -94,8 +102,7 @@ fn gains_items(fewer: [[u8]], more: [[u8]]) -> Bool {
 
 fn Finder.compare_words(edit self, before: [[u8]], after: [[u8]]) {
   var next_before: Size = 0, next_after: Size = 0
-  for change in diff.items(before, after) {
-    :same(i, j) = change else continue
+  for (i, j) in matching.matches(before, after) {
     @replace_tokens(before[next_before..i], after[next_after..j])
     @keep(before[i].size)
     (next_before, next_after) = (i + 1, j + 1)

@@ -14,6 +14,12 @@ test "a new line beside an edited one doesn't hide the edit" {
     == [">new: 1\nnew: 2\n", "color>colour"]
 }
 
+test "a replacement isn't taken for a move when the new word is there already" {
+  expect found("color\ncolour\ncolor ", "colour\ncolour\ncolour ")
+    == ["color>colour", "color>colour"]
+  expect found("on,off,on,", "off,off,off,") == ["on>off", "on>off"]
+}
+
 test "changes of spacing and line endings are found" {
   expect found("a\n  b\n\tc\n", "  a\n    b\n\tc \n") == [">  ", ">  ", "> "]
   expect found("a\nb\n", "a\r\nc\r\n") == ["\n>\r\n", "b>c", "\n>\r\n"]

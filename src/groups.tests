@@ -27,6 +27,35 @@ test "one edit to three hundred snapshots is one group, and the odd ones are apa
     == ["text color>colour 601 in 301", "text 5>6 1 in 1 odd", "text color>colur 1 in 1 odd"]
 }
 
+table Word | text: Str {
+  color    | "color"
+  colour   | "colour"
+  other    | "other"
+}
+
+table Separator | text: Str {
+  space         | " "
+  comma         | ","
+  newline       | "\n"
+}
+
+// The new word is often in the text already, which tempts a diff to match the wrong ones.
+test "a renamed word is one group, whatever surrounds it" (texts: List<List<(Word, Separator)>>) {
+  files = List.filled_by(texts.size, i => {
+    text = texts[i].map(((word, separator)) => word.text + separator.text).join("")
+    versions("f{i}", text, text.replace("color", "colour"))
+  })
+
+  counts = texts.map(text => text.count(((word, _)) => word is :color)).filter(count => count > 0)
+  expected: List<Text> = if counts.is_empty() {
+    []
+  } else {
+    ["text color>colour {counts.sum()} in {counts.size}"]
+  }
+
+  expect summary(comparison_of(files)) == expected
+}
+
 test "missing files are one group, and new ones are grouped by their contents" {
   comparison = comparison_of([
     versions("a", "one", none),

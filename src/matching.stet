@@ -1,0 +1,64 @@
+// Says which lines, or which tokens, are the same in two versions.
+import diff
+
+// A stretch with more changes than this is left as the diff found it, which bounds the work.
+const max_changes_to_retry = 500
+
+// Returns the positions of the items that are kept, in order.
+//
+// From "on off" to "off off", a diff may remove "on" and add an "off" at the end. That would never
+// be grouped with the other changes of "on" to "off". So wherever additions and removals cancel
+// out, the items are compared in place instead, unless that keeps fewer of them.
+pub fn matches(before: [[u8]], after: [[u8]]) -> List<(Size, Size)> {
+  // The first and the last pair stand just outside the lists.
+  var kept: List<(Int, Int)> = [(-1, -1)], latest_by_shift = Map<Int, Size>.of_pairs([(0, 0)])
+  for change in diff.items(before, after) + [:same(before.size, after.size)] {
+    :same(i, j) = change else continue
+    shift = j - i
+    if latest_by_shift.get(shift) is some(at)
+        and at < kept.size - 1
+        and kept[at].1 - kept[at].0 == shift {
+      start = kept[at].0 + 1
+      if in_place(before, after, start, i, shift, kept.size - at - 1) is some(pairs) {
+        kept.truncate(at + 1)
+        kept.append(pairs)
+      }
+    }
+
+    latest_by_shift[shift] = kept.size
+    kept.push((i, j))
+  }
+
+  kept[1..kept.size - 1].map(((i, j)) => (Size(i), Size(j)))
+}
+
+// Matches each item from `start` up to `end` with the one that's `shift` further on in `after`.
+// Returns none if fewer than `needed` are equal.
+fn in_place(
+  before: [[u8]],
+  after: [[u8]],
+  start: Int,
+  end: Int,
+  shift: Int,
+  needed: Int,
+) -> List<(Int, Int)>? {
+  var spare = end - start - needed, pairs = List<(Int, Int)>()
+  if spare > max_changes_to_retry { return none }
+  for i in start..end {
+    if before[i] == after[i + shift] {
+      pairs.push((i, i + shift))
+    } else {
+      if spare == 0 { return none }
+      spare -= 1
+    }
+  }
+
+  pairs
+}
+
+fn of_letters(before: Str, after: Str) -> List<(Size, Size)> {
+  matches(before.bytes.chunks(1).list(), after.bytes.chunks(1).list())
+}
+
+expect of_letters("aba", "bbb") == [(1, 1)] and of_letters("xaba", "nxbbb") == [(0, 1), (2, 3)]
+expect of_letters("abc", "bcd") == [(1, 0), (2, 1)] and of_letters("", "") == []
