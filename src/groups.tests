@@ -1,3 +1,4 @@
+import random
 import ./changed_files { Versions, compare_all }
 import ./samples { SampleFile, versions, versions_of }
 
@@ -54,6 +55,20 @@ test "a renamed word is one group, whatever surrounds it" (texts: List<List<(Wor
   }
 
   expect summary(comparison_of(files)) == expected
+}
+
+test "that holds in a long table whose rows repeat" {
+  var rng = random.new(1)
+  table_text = List
+    .filled_by(3000, _ => {
+      List.filled_by(3, _ => Word.all[rng.below(3)].text).join(",") + "\n"
+    })
+    .join("")
+  heading = each("", "heading\n")
+  files = [versions("f", table_text, heading + table_text.replace("color", "colour"))]
+  found = summary(comparison_of(files))
+  expect found[0] == "text color>colour {table_text.count("color")} in 1"
+  expect found.size == if heading.is_empty() { 1 } else { 2 }
 }
 
 test "missing files are one group, and new ones are grouped by their contents" {

@@ -19,7 +19,9 @@ pub fn matches(before: [[u8]], after: [[u8]]) -> List<(Size, Size)> {
         and at < kept.size - 1
         and kept[at].1 - kept[at].0 == shift {
       start = kept[at].0 + 1
-      if in_place(before, after, start, i, shift, kept.size - at - 1) is some(pairs) {
+      count = kept.size - at - 1
+      if i - start - count <= max_changes_to_retry
+          and in_place(before, after, start, i, shift, count) is some(pairs) {
         kept.truncate(at + 1)
         kept.append(pairs)
       }
@@ -29,7 +31,22 @@ pub fn matches(before: [[u8]], after: [[u8]]) -> List<(Size, Size)> {
     kept.push((i, j))
   }
 
-  kept[1..kept.size - 1].map(((i, j)) => (Size(i), Size(j)))
+  best = all_in_place(before, after, kept.size - 1) else copy kept[1..kept.size - 1]
+  best.map(((i, j)) => (Size(i), Size(j)))
+}
+
+// The diff only estimates when there are very many changes, and in a long table whose rows repeat
+// it can do badly. This lines the two versions up by their starts, or else by their ends.
+fn all_in_place(before: [[u8]], after: [[u8]], needed: Int) -> List<(Int, Int)>? {
+  shared = min(before.size, after.size)
+  in_place(before, after, 0, shared, 0, needed) else in_place(
+    before,
+    after,
+    before.size - shared,
+    before.size,
+    after.size - before.size,
+    needed,
+  )
 }
 
 // Matches each item from `start` up to `end` with the one that's `shift` further on in `after`.
@@ -43,7 +60,7 @@ fn in_place(
   needed: Int,
 ) -> List<(Int, Int)>? {
   var spare = end - start - needed, pairs = List<(Int, Int)>()
-  if spare > max_changes_to_retry { return none }
+  if spare < 0 { return none }
   for i in start..end {
     if before[i] == after[i + shift] {
       pairs.push((i, i + shift))
