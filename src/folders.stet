@@ -3,6 +3,7 @@ import file_trees
 import io
 import system { FileKind }
 import ./changed_files { Versions }
+import ./guarded
 
 // A name that couldn't be compared. Nothing at or below it is ever written.
 pub data Skipped { name: Text, reason: Text }
@@ -24,6 +25,10 @@ pub fn scan(expected: Path, actual: Path) -> Scan {
     kinds = (in_expected.get(name), in_actual.get(name))
     versions = {
       if unreadable.get(name) is some(reason) { fail NotCompared { reason } }
+      if guarded.is_spare(own_name(name)) {
+        fail NotCompared { reason: "left by an interrupted write" }
+      }
+
       if is_folder(kinds.0, kinds.1) { continue }
       Versions {
         name,
@@ -59,9 +64,12 @@ fn entries(folder: Path, side: Str, edit unreadable: Map<Text, Text>) -> Map<Tex
 
 // Neither a repository's own files nor what an interrupted save left behind is a snapshot.
 fn is_ignored(name: Str) -> Bool {
+  own_name(name) == ".git" or file_trees.is_unfinished(own_name(name))
+}
+
+fn own_name(name: Str) -> Str {
   (first, last) = name.cut_last('/')
-  own_name = last else first
-  own_name == ".git" or file_trees.is_unfinished(own_name)
+  last else first
 }
 
 fn is_below_any(name: Str, folders: Set<Text>) -> Bool {
@@ -87,14 +95,10 @@ fn is_folder(expected: FileKind?, actual: FileKind?) -> Bool {
 }
 
 fn contents(folder: Path, side: Str, name: Str) -> List<u8> {
-  io.read(path_in(folder, name)) catch e { fail NotCompared { reason: unreadable_reason(side, e) } }
+  path = folder.inside(name) else panic("a listing has only plain relative names")
+  io.read(path) catch e { fail NotCompared { reason: unreadable_reason(side, e) } }
 }
 
 fn unreadable_reason(side: Str, e: io.Error) -> Text {
   "can't be read in the {side} folder: {e.reason}"
-}
-
-// The path of a name that `scan` found. No link can lead it out of the folder.
-pub fn path_in(folder: Path, name: Str) -> Path {
-  folder.inside(name) else panic("a listing has only plain relative names")
 }

@@ -51,6 +51,11 @@ test "links, and files that became folders, are set aside" {
     == ["dir: a link or a special file", "x: a file on one side and a folder on the other"]
 }
 
+test "what a killed write left behind is pointed out" {
+  put([("e/d/.snapreview-00", "x"), ("a/d/f", "")])
+  expect skipped(scan("e", "a")) == ["d/.snapreview-00: left by an interrupted write"]
+}
+
 test "a folder that isn't there is a failure" {
   put([("e/x", "1")])
   expect scan("e", "a") fails io.Error { reason: :missing, .. }

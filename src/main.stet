@@ -2,7 +2,6 @@
 //
 // Reviews changed snapshots on the terminal, and then prints what's left to investigate.
 import cli
-import file_changes { Snapshot }
 import io
 import screen_io { ScreenIo }
 import terminal
@@ -11,21 +10,15 @@ import ./app { App }
 import ./changed_files
 import ./folders
 import ./groups { Comparison }
+import ./guarded
 import ./report
 import ./review { Review }
 import ./view
 import ./writing
 
 // The only way to change a file is the one that first checks that it hasn't been altered.
-claim never uses files except [
-  files.read,
-  io.make_folders,
-  Snapshot.replace_if_unchanged,
-  Snapshot.remove_if_unchanged,
-]
-
-claim never uses Snapshot.replace_if_unchanged except [writing.write_file]
-claim never uses Snapshot.remove_if_unchanged except [writing.write_file]
+claim never uses files except [files.read, io.Folder.open_to_edit, guarded.change]
+claim never uses guarded.change except [writing.write_file]
 
 // Groups the changes between two folders of test snapshots, writes those that you accept into
 // EXPECTED, and prints the rest. Exits with 0 if none is left, and with 1 if some are.

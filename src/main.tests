@@ -1,6 +1,8 @@
 // These tests run the real main on a simulated machine with a terminal.
+import sim
 import server/scenarios {
-  CommandResult, HostProcess, becomes_true, read_file, run_command, start_command,
+  main_host, write_file, CommandResult, HostProcess, becomes_true, read_file, run_command,
+  start_command,
 }
 
 fn with_snapshots(scene: fn()) {
@@ -45,6 +47,76 @@ test "Ctrl-C writes nothing, and still prints the list" with scenarios {
     expect finish(process, "a\x03") == 130
     expect process.stdout().starts_with("e/a:1: accepted but not written")
     expect read_file("e/a") == "color\n"
+  })
+}
+
+test "a signal ends it with nothing written" with scenarios {
+  with_snapshots(() => {
+    process = start_review()
+    process.type_text("a")
+    expect becomes_true(1s, () => process.terminal_output().contains("to write"))
+    process.signal(:term)
+    expect process.wait_for_exit(1m) == 143 and read_file("e/a") == "color\n"
+    expect process.stdout().contains("accepted but not written")
+  })
+}
+
+test "of two reviews that write one file at once, one wins and the other says so" with scenarios {
+  with_snapshots(() => {
+    (first, second) = (start_review(), start_review())
+    operation = each(1..=70)
+    (_, paused) = sim.pause_at_file_operation(
+      operation,
+      1s,
+      () => finish(first, "awqd"),
+      _ => second.type_text("jawqd"),
+    )
+    if operation == 70 { expect paused is none }  // So no operation was left out.
+    if paused is none { second.type_text("jawqd") }
+
+    expect first.wait_for_exit(1m) == 1 and second.wait_for_exit(1m) == 1
+    first_lost = first.stdout().contains("altered since it was shown")
+    expect first_lost != second.stdout().contains("altered since it was shown")
+    expect read_file("e/b") == if first_lost { "color is 6\n" } else { "colour is 5\n" }
+  })
+}
+
+test "an edit survives at whatever moment of a write it comes" with scenarios {
+  // The file is to be replaced, deleted or created.
+  files = each(
+    [("e/f", "1".bytes), ("x/f", "2".bytes)],
+    [("e/f", "1".bytes), ("x/.git", "".bytes)],
+    [("e/.git", "".bytes), ("x/f", "2".bytes)],
+  )
+  scenarios.run(main, autostart: false, files: files, () => {
+    process = start_review()
+    operation = each(1..=50)
+    (_, edited) = sim.pause_at_file_operation(
+      operation,
+      1m,
+      () => finish(process, "awqd"),
+      _ => write_file("e/f", "mine"),
+    )
+    if operation == 50 { expect edited is none }  // So no operation was left out.
+    expect read_file("e/f") == if edited is none { read_file("x/f") } else { "mine" }
+    expect main_host()
+      .edit_disk(disk => not disk.files.any((name, _) => name.contains(".snapreview")))
+  })
+}
+
+test "a signal in the middle of a write leaves whole files, and a true list" with scenarios {
+  with_snapshots(() => {
+    process = start_review()
+    _ = sim.pause_at_file_operation(
+      each(1..=50),
+      1m,
+      () => finish(process, "aawq"),
+      _ => process.signal(:term),
+    )
+    for name in ["a", "b"] {
+      source = if process.stdout().contains("e/{name}:") { "copy_of_e" } else { "x" }
+      expect read_file("e/{name}") == read_file("{source}/{name}")
+    }
   })
 }
 

@@ -1,7 +1,7 @@
-// Writes the accepted passages into the expected files. No other module changes a file.
-import file_changes { Snapshot }
+// Writes the accepted passages into the expected files.
 import io
-import ./folders { path_in }
+import tasks
+import ./guarded
 import ./review { Review }
 
 pub data Outcome {
@@ -13,7 +13,9 @@ pub data Outcome {
 pub fn write_accepted(edit review: Review, expected: Path) -> Outcome {
   var outcome = Outcome {}
   for file in review.files_to_write() {
-    write_file(edit review, file, expected) catch e {
+    // After a signal, the file that's under way is finished, and no other is begun.
+    if tasks.is_canceled() { break }
+    as_cleanup(() => write_file(edit review, file, expected)) catch e {
       outcome.refused[file] = reason(e)
       continue
     }
@@ -29,34 +31,24 @@ fn reason(e: io.Error) -> Text {
 }
 
 fn write_file(edit review: Review, file: Size, expected: Path) {
-  // A file is replaced or removed only if it still holds what was shown, or what this review last
-  // wrote there. What replaces it is the shown text with just the accepted passages applied.
+  // The file is required to hold what was shown, or what this review last wrote there. What
+  // replaces it is the shown text with just the accepted passages applied.
   spec changed = (old review).comparison.files[file]
-  claim before Snapshot.replace_if_unchanged(seen, _, contents, _) {
-    seen.bytes == changed.contents((old review).written_in(file))
-      and changed.contents((old review).accepted_in(file)) == contents
-  }
-
-  claim before Snapshot.remove_if_unchanged(seen, _) {
-    seen.bytes == changed.contents((old review).written_in(file))
-      and changed.contents((old review).accepted_in(file)) is none
+  claim before guarded.change(_, name, seen, wanted) {
+    name == changed.name
+      and seen == changed.contents((old review).written_in(file))
+      and wanted == changed.contents((old review).accepted_in(file))
   }
 
   // A write that fails isn't recorded as done.
-  claim if fails { identical(review, old review) }
+  claim if succeeds { guarded.change returned _ } else { identical(review, old review) }
 
   shown = review.comparison.files[file]
-  path = path_in(expected, shown.name)
-  seen = Snapshot { bytes: shown.contents(review.written_in(file)) }
-  if shown.contents(review.accepted_in(file)) is some(contents) {
-    if seen.bytes is none and shown.name.cut_last('/') is (parent, some(_)) {
-      io.make_folders(path_in(expected, parent))
-    }
-
-    seen.replace_if_unchanged(path, contents)
-  } else {
-    seen.remove_if_unchanged(path)
-  }
-
+  guarded.change(
+    io.Folder.open_to_edit(expected),
+    shown.name,
+    seen: shown.contents(review.written_in(file)),
+    wanted: shown.contents(review.accepted_in(file)),
+  )
   review.mark_written(file)
 }

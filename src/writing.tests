@@ -41,6 +41,7 @@ test "a file is written in stages, and a written passage can be taken back" {
 }
 
 test "a file that was altered is left alone, and the others are written" {
+  Fs.supports_swaps = each(true, false)
   files = every_kind()
   altered = each(0..3)
   var review = start(files)
@@ -84,6 +85,14 @@ test "a write that fails can be tried again, and keeps the file's permissions" {
   Fs.free_bytes = 1 << 20
   expect write_accepted(edit review, "e") == Outcome { written: 1 }
   expect file_details.metadata_of(io.open("e/f")).mode & 0o777 == 0o750
+}
+
+test "a read-only file is refused" {
+  var review = start([versions("f", "a", "b")])
+  file_details.chmod("e/f", 0o444)
+  accept_all(edit review)
+  expect write_accepted(edit review, "e").refused.get(0) == "can't be written: access is denied"
+  expect Fs.files.keys() == ["e/f"] and on_disk("f") == "a".bytes
 }
 
 test "a power cut leaves each file old or new" {

@@ -1,0 +1,88 @@
+// Changes a file only if it still holds what the caller saw.
+//
+// A check followed by a save would lose an edit that came between the two. So the old file is moved
+// to a spare name in the same step that replaces it, is checked there, and is put back if it
+// differs.
+import codec
+import io { Folder }
+
+const spare_prefix = ".snapreview-"
+
+// Whether this is a file that `change` left behind when it was killed.
+pub fn is_spare(own_name: Str) -> Bool { own_name.starts_with(spare_prefix) }
+
+// None stands for no file. Fails with `changed` if the file isn't as it was `seen`.
+pub fn change(folder: Folder, name: Str, seen: [u8]?, wanted: [u8]?) {
+  match (seen, wanted) {
+    (some(before), some(after)) => overwrite(folder, name, before, after)
+    (some(before), none) => delete(folder, name, before)
+    (none, some(after)) => create(folder, name, after)
+    (none, none) => {}
+  } catch io.Error { reason: :missing | :exists | :link, .. } {
+    fail folder.error(name, :changed)
+  }
+}
+
+fn create(folder: Folder, name: Str, contents: [u8]) {
+  if name.cut_last('/') is (parent, some(_)) { folder.make_folders(parent) }
+  folder.save_new(name, contents)
+}
+
+fn overwrite(folder: Folder, name: Str, seen: [u8], wanted: [u8]) {
+  _ = folder.open_to_write(name, create: false)  // A swap would replace a read-only file too.
+  spare = spare_beside(name)
+  folder.stage(name, wanted, at: spare)
+  exchange(folder, name, spare, seen) catch e {
+    // If the spare holds anything else, it's somebody's edit that couldn't be put back.
+    if folder.read(spare) == wanted { folder.remove(spare) }
+    fail e
+  }
+
+  folder.remove(spare)  // This syncs the folder, and so the swap.
+}
+
+fn exchange(folder: Folder, name: Str, spare: Str, seen: [u8]) {
+  // Nothing moves until the file has been found unchanged.
+  claim before Folder.swap(_, _, _, _) { check(_, name, seen) returned _ }
+  claim before Folder.rename(_, _, _, _, _) { check(_, name, seen) returned _ }
+
+  check(folder, name, seen)
+  if folder.swap(spare, name, durable: false) {
+    check(folder, spare, seen) catch e {
+      _ = folder.swap(spare, name)
+      fail e
+    }
+  } else {
+    folder.rename(spare, name)  // On a disk that can't swap, the first check has to do.
+  }
+}
+
+fn delete(folder: Folder, name: Str, seen: [u8]) {
+  // Only a file that has been found unchanged is removed.
+  claim before Folder.remove(_, removed, _) { check(_, removed, seen) returned _ }
+
+  check(folder, name, seen)
+  spare = spare_beside(name)
+  folder.rename_new(name, spare, durable: false)
+  check(folder, spare, seen) catch e {
+    folder.rename_new(spare, name)
+    fail e
+  }
+
+  folder.remove(spare)
+}
+
+// A file that another program has open for writing may be about to change.
+fn check(folder: Folder, name: Str, seen: [u8]) {
+  claim if succeeds {
+    any Folder.read(_, path, _) returned found { path == name and found == seen }
+  }
+
+  if folder.is_open_for_writing(name) == true { fail folder.error(name, :busy) }
+  if folder.read(name) != seen { fail folder.error(name, :changed) }
+}
+
+fn spare_beside(name: Str) -> Text {
+  own_name = spare_prefix + codec.hex(Random.bytes(8))
+  if name.cut_last('/') is (parent, some(_)) { "{parent}/{own_name}" } else { own_name }
+}
