@@ -53,7 +53,10 @@ fn read_folders(expected: Path, actual: Path) -> folders.Scan {
 fn run_on_screen(edit app: App) -> ui.Ending {
   (ending, received) = terminal.take_over_output(() => {
     terminal.full_screen(time_to_stop, screen => with ScreenIo = screen.io() {
-      ui.run_without_undo((edit provider) => with ui.View = edit provider { view.show(edit app) })
+      options = ui.Options { uses_alt: false }  // Esc and then a quick key are two keys.
+      ui.run_without_undo(options, (edit provider) => with ui.View = edit provider {
+        view.show(edit app)
+      })
     })
   }) catch e {
     fail Failure { message: "can't use the terminal: {e}" }

@@ -33,12 +33,16 @@ test "what's accepted is written, and the rest is printed" with scenarios {
   with_snapshots(() => {
     process = start_review()
     expect finish(process, "arqw") == 1
-    expect process.stdout() == "e/b:1: rejected: \"5\" → \"6\"\n"
+    expect process.stdout() == "e/b:1: rejected: “5” → “6”\n"
     expect read_file("e/a") == "colour\n" and read_file("e/b") == "colour is 5\n"
 
     expect finish(start_review(), "awq") == 0
     expect read_file("e/b") == read_file("x/b")
   })
+}
+
+test "a key that closely follows Esc isn't lost" with scenarios {
+  with_snapshots(() => { expect finish(start_review(), "\r\x1baawq") == 0 })
 }
 
 test "Ctrl-C writes nothing, and still prints the list" with scenarios {

@@ -92,6 +92,8 @@ fn examples_panel(comparison: Comparison, group: Group) {
   count = group.examples.size
   title = if count > 1 {
     "Examples, from {count.with_commas()} different surroundings"
+  } else if group.members.size > 1 and comparison.file_of(group.members[0]).kind is not :text {
+    "Example: one of {group.members.size.with_noun("file")}"
   } else if group.members.size > 1 {
     "Example: all {group.members.size.with_commas()} have the same surroundings"
   } else {

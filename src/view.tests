@@ -34,8 +34,8 @@ test "each group is shown with its count" {
   var driver = start(color_files())
   screen = driver.press("")
   expect screen.contains("2 files: 0 accepted 0 rejected 4 undecided")
-  expect screen.contains(`· 3× "color" → "colour" 2 files`)
-  expect screen.contains(`· 1× "5" → "6" odd 1 file`)
+  expect screen.contains(`· 3× “color” → “colour” 2 files`)
+  expect screen.contains(`· 1× “5” → “6” odd 1 file`)
 }
 
 test "the examples show the selected group's change alone, in its surroundings" {
@@ -60,7 +60,7 @@ test "a decision moves on to the next group, and undo comes back" {
 test "a member that's rejected stays out when its group is accepted" {
   var driver = start(color_files())
   var screen = driver.press("\r")
-  expect screen.contains(`Member 1 of 3: "color" → "colour"`)
+  expect screen.contains(`Member 1 of 3: “color” → “colour”`)
   expect screen.contains("a.snap:1 a colour here")
     and screen.contains("The only change in this file")
 

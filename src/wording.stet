@@ -46,10 +46,11 @@ pub fn clipped(bytes: [u8], columns: Size) -> Text {
   tui.truncate(visible(start.trim_partial_char()) + "…", columns)
 }
 
-// One line that says what a change does. Each quotation takes at most `columns`.
+// One line that says what a change does. Each quotation takes at most `columns`. The marks are
+// curly because snapshots are full of straight ones.
 pub fn describe(change: Change, columns: Size) -> Text {
-  removed = "\"{clipped(change.removed, columns)}\""
-  added = "\"{clipped(change.added, columns)}\""
+  removed = "“{clipped(change.removed, columns)}”"
+  added = "“{clipped(change.added, columns)}”"
   match change.kind {
     :missing => "no actual output (accepting deletes the file)"
     :binary => "binary, {byte_count(change.removed)} → {byte_count(change.added)}"
@@ -76,8 +77,8 @@ expect visible("é\t東\r\n\x1b[2J\u{a0}\u{200b}e\u{301}")
   == "é⇥東␍↵‹U+001B›[2J‹U+00A0›‹U+200B›e‹U+0301›"
 
 expect visible([0xff, 'a']) == "‹ff›a"
-expect described("color", "a long phrase") == `"color" → "a long …"`
-expect described("", "a\nb\n") == `add 2 lines "a↵b↵"` and described(" ", "") == `remove " "`
+expect described("color", "a long phrase") == `“color” → “a long …”`
+expect described("", "a\nb\n") == `add 2 lines “a↵b↵”` and described(" ", "") == `remove “ ”`
 
 test "no bytes can send a command to the terminal" (bytes: List<u8>) {
   expect not visible(bytes).chars.any(char => char.is_unsafe_to_print())
