@@ -80,6 +80,11 @@ fn Review.swap_verdict(edit self, target: Target, verdict: Verdict) -> Verdict {
 
 // For each of a file's passages, whether it's accepted.
 pub fn Review.accepted_in(self, file: Size) -> List<Bool> {
+  // A passage that's rejected or undecided is never chosen for writing.
+  claim every index, is_accepted in result {
+    is_accepted == (@verdict(@comparison.first_ids[file] + index) is :accepted)
+  }
+
   first = @comparison.first_ids[file]
   count = @comparison.files[file].patch.passages.size
   List.filled_by(count, index => @verdict(first + index) is :accepted)
