@@ -12,3 +12,18 @@
 4. Every member of a group makes the substitution that the group shows, and no two groups make the same one.
 5. Nothing is written that I didn't accept, and a crash never leaves half a file.
 6. Every difference that wasn't written is on the list to investigate.
+
+## Other rules
+- A passage is made of whole words. A number such as 1.2.3 is one word, and an underscore separates words.
+- Neighboring changes, such as the words of a phrase or the lines of a block, are one passage if they usually occur together and neither ever occurs alone.
+- A binary file, which is one with a zero byte, is one passage. So is a new or a missing file. All missing files make one group.
+- Groups are listed largest first. One is marked odd if it's at most a tenth the size of the largest, or has one member while the largest has more.
+- A group's members are listed with the rarest surroundings first.
+- A member's own verdict, marked with a star, outranks its group's, whichever came first. Clearing it makes it follow the group again.
+- If a written passage is taken back, the next write restores its old text. A deleted file that's restored gets the default permissions, and folders are never removed.
+- Decisions aren't kept between runs. Ctrl-C or a signal begins no further write, and still prints the list.
+- A file that is altered, read-only or open for writing is refused, and the others are still written. An altered file needs a new run.
+- Links, special files, unreadable files and a name that's a file on one side and a folder on the other are listed as not compared, and never written. Anything called .git is ignored.
+- A write that's killed can leave a file whose name begins with .snapreview-. It holds one version of a snapshot, so the next run lists it and doesn't remove it.
+- The screen gives line numbers as the file was read. The list gives them as the review left it.
+- Neither folder may be inside the other. If no files differ, there is no screen.
