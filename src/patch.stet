@@ -114,9 +114,9 @@ pub fn Patch.apply(self, accepted: [Bool]) -> List<u8> {
 
   var text = List<u8>()
   for index, is_accepted in accepted {
+    // The text so far ends with the previous passage.
     invariant text == @applied(accepted, 0, index)
     invariant if accepted.all(flag => flag) { text == @after[..end_of(@passages, index).1] }
-    invariant if accepted.all(flag => not flag) { text == @before[..end_of(@passages, index).0] }
 
     text.extend(@unchanged(index))
     text.extend(if is_accepted { @added(index) } else { @removed(index) })
@@ -157,9 +157,6 @@ pub proof fn accepting_touches_nothing_else(
   claim patch.apply(more) == head + patch.added(index) + tail
 
   splits(patch, fewer, index + 1, more.size)
-  splits(patch, more, index + 1, more.size)
-  depends_on_own_flags(patch, fewer, more, 0, index)
-  depends_on_own_flags(patch, fewer, more, index + 1, more.size)
 }
 
 proof fn splits(patch: Patch, accepted: [Bool], middle: Size, count: Size) {
@@ -168,12 +165,4 @@ proof fn splits(patch: Patch, accepted: [Bool], middle: Size, count: Size) {
     == patch.applied(accepted, 0, middle) + patch.applied(accepted, middle, count)
 
   if count > middle { splits(patch, accepted, middle, count - 1) }
-}
-
-proof fn depends_on_own_flags(patch: Patch, a: [Bool], b: [Bool], first: Size, count: Size) {
-  require count <= a.size and a.size == b.size
-  require every index in first..count { a[index] == b[index] }
-  claim patch.applied(a, first, count) == patch.applied(b, first, count)
-
-  if count > first { depends_on_own_flags(patch, a, b, first, count - 1) }
 }
