@@ -13,6 +13,26 @@ pub fn is_spare(own_name: Str) -> Bool { own_name.starts_with(spare_prefix) }
 
 // None stands for no file. Fails with `changed` if the file isn't as it was `seen`.
 pub fn change(folder: Folder, name: Str, seen: [u8]?, wanted: [u8]?) {
+  // An existing file is only replaced or deleted by the two functions that check it first.
+  claim never uses files except [
+    files.read,
+    Folder.make_folders,
+    Folder.save_new,
+    Folder.open_to_write,
+    Folder.stage,
+    Folder.remove,
+    exchange,
+    delete,
+  ]
+  claim before Folder.remove(_, removed, _) {
+    any spare_beside(_) returned spare { removed == spare }
+  }
+
+  claim before exchange(_, target, _, required) { target == name and seen == required }
+  claim before delete(_, target, required) {
+    target == name and seen == required and wanted is none
+  }
+
   match (seen, wanted) {
     (some(before), some(after)) => overwrite(folder, name, before, after)
     (some(before), none) => delete(folder, name, before)
