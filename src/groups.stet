@@ -25,6 +25,30 @@ pub type Comparison {
   pub readonly groups: List<Group>,         // the largest first
 }
   claim @group_of.size == @places.size and every number in @group_of { number < @groups.size }
+  claim is_numbering(@files, @places, @first_ids)
+  // Two passages are in one group exactly when they make the same change.
+  claim every a in 0..@places.size {
+    every b in 0..@places.size {
+      (@group_of[a] == @group_of[b])
+        == (change_at(@files, @places[a]) == change_at(@files, @places[b]))
+    }
+  }
+
+// Each passage of each file has the id `first_ids[file] + index`, and there are no other ids.
+spec fn is_numbering(files: [ChangedFile], places: [Place], first_ids: [PassageId]) -> Bool {
+  first_ids.size == files.size
+    and (every file, first in first_ids {
+      first + files[file].patch.passages.size <= places.size
+        and every index in 0..files[file].patch.passages.size {
+          places[first + index].file == file and places[first + index].index == index
+        }
+    })
+    and every id, place in places {
+      place.file < files.size
+        and place.index < files[place.file].patch.passages.size
+        and first_ids[place.file] + place.index == id
+    }
+}
 
 // A group is odd if the largest has at least this many times as many members.
 const odd_ratio = 10
@@ -33,22 +57,26 @@ const odd_ratio = 10
 const surrounding_bytes = 30
 
 pub fn Comparison.new(take files: List<ChangedFile>) -> Comparison {
-  // Two passages are in one group exactly when they make the same change.
-  claim every a in 0..result.places.size {
-    every b in 0..result.places.size {
-      (result.group_of[a] == result.group_of[b]) == (result.change(a) == result.change(b))
-    }
-  }
+  claim result.files == files
 
-  var places = List<Place>(), first_ids = List<PassageId>()
-  for file, changed in files {
-    first_ids.push(places.size)
-    for index in 0..changed.patch.passages.size { places.push(Place { file, index }) }
-  }
-
+  (places, first_ids) = number_passages(files)
   group_of = numbered(places.map(place => change_at(files, place)))
   groups = groups_by_size(files, places, group_of)
   Comparison { files, places, group_of, first_ids, groups }
+}
+
+fn number_passages(files: [ChangedFile]) -> (List<Place>, List<PassageId>) {
+  claim is_numbering(files, result.0, result.1)
+
+  var places = List<Place>(), first_ids = List<PassageId>()
+  for file, changed in files {
+    invariant is_numbering(files[..file], places, first_ids)
+
+    first_ids.push(places.size)
+    places.append(List.filled_by(changed.patch.passages.size, index => Place { file, index }))
+  }
+
+  (places, first_ids)
 }
 
 // Losing the actual output is the same change whatever the file held.
