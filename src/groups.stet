@@ -33,6 +33,26 @@ pub type Comparison {
         == (change_at(@files, @places[a]) == change_at(@files, @places[b]))
     }
   }
+  claim is_listing(@group_of, @groups)
+
+// Each group is listed once, with exactly the passages that have its number.
+spec fn is_listing(group_of: [Size], groups: [Group]) -> Bool {
+  (every listed in groups { lists_its_own(group_of, listed) })
+    and (every number in group_of {
+      any listed in groups { listed.number == number }
+    })
+    and every j in 0..groups.size {
+      every i in 0..j { groups[i].number != groups[j].number }
+    }
+}
+
+spec fn lists_its_own(group_of: [Size], listed: Group) -> Bool {
+  listed.members.size > 0
+    and (every id in listed.members { id < group_of.size and group_of[id] == listed.number })
+    and (every id, number in group_of { number != listed.number or listed.members.has(id) })
+    and listed.members.size == group_of.count_of(listed.number)
+    and every id in listed.examples { listed.members.has(id) }
+}
 
 // Each passage of each file has the id `first_ids[file] + index`, and there are no other ids.
 spec fn is_numbering(files: [ChangedFile], places: [Place], first_ids: [PassageId]) -> Bool {
@@ -92,7 +112,7 @@ fn change_at(files: [ChangedFile], place: Place) -> Change {
 
 // Gives equal keys the same number, counting from 0.
 fn numbered<K: Key + Copy>(keys: [K]) -> List<Size> {
-  claim result.size == keys.size
+  claim result.size == keys.size and has_no_gaps(result)
   claim every a in 0..keys.size {
     every b in 0..keys.size { (result[a] == result[b]) == (keys[a] == keys[b]) }
   }
@@ -100,6 +120,7 @@ fn numbered<K: Key + Copy>(keys: [K]) -> List<Size> {
   var seen = Map<K, Bool>(), numbers = List<Size>()
   for at, key in keys {
     invariant numbers.size == at
+    invariant every number in 0..seen.size { numbers.has(number) }
     invariant every a in 0..at {
       numbers[a] < seen.size and seen.key_at(numbers[a]) == keys[a]
     }
@@ -111,33 +132,118 @@ fn numbered<K: Key + Copy>(keys: [K]) -> List<Size> {
 }
 
 fn groups_by_size(files: [ChangedFile], places: [Place], group_of: [Size]) -> List<Group> {
+  proved require has_no_gaps(group_of)
   claim every number in group_of { number < result.size }
+  claim is_listing(group_of, result)
 
-  var members = List<List<PassageId>>()
-  for id, number in group_of {
-    members.grow_to(number + 1, [])
-    members[number].push(id)
-  }
-
+  members = members_by_number(group_of)
   var groups = List.filled_by(members.size, number => group(files, places, number, members[number]))
+  prove every listed in groups { lists_its_own(group_of, listed) }
+  prove is_listing(group_of, groups)
   groups.sort_by_int(each_group => -each_group.members.size)
   groups
 }
 
-fn group(files: [ChangedFile], places: [Place], number: Size, ids: [PassageId]) -> Group {
-  var by_surroundings = Map<([u8], [u8]), List<PassageId>>(), file_count: Size = 0
-  for i, id in ids {
-    place = places[id]
-    if i == 0 or places[ids[i - 1]].file != place.file { file_count += 1 }
-    around = files[place.file].surroundings(place.index, surrounding_bytes)
-    by_surroundings.get_or_insert(around, []).push(id)
+spec fn has_no_gaps(numbers: [Size]) -> Bool {
+  every number in numbers {
+    every lower in 0..number { numbers.has(lower) }
+  }
+}
+
+fn members_by_number(group_of: [Size]) -> List<List<PassageId>> {
+  claim every number in group_of { number < result.size }
+  claim result.size == 0 or group_of.has(result.size - 1)
+  claim every id, number in group_of { result[number].has(id) }
+  claim every number, ids in result {
+    ids.size == group_of.count_of(number)
+      and every id in ids { id < group_of.size and group_of[id] == number }
   }
 
-  var alike = by_surroundings.values()
+  var members = List<List<PassageId>>()
+  for at, number in group_of {
+    invariant every id in 0..at {
+      group_of[id] < members.size and members[group_of[id]].has(id)
+    }
+
+    invariant members.size == 0 or group_of.has(members.size - 1)
+    invariant every earlier, ids in members {
+      ids.size == group_of[..at].count_of(earlier)
+        and every id in ids { id < at and group_of[id] == earlier }
+    }
+
+    members.grow_to(number + 1, [])
+    members[number].push(at)
+  }
+
+  members
+}
+
+fn group(files: [ChangedFile], places: [Place], number: Size, ids: [PassageId]) -> Group {
+  claim result.number == number and result.members.size == ids.size
+  claim every id in ids { result.members.has(id) }
+  claim every id in result.members { ids.has(id) }
+  claim every id in result.examples { result.members.has(id) }
+
+  var file_count: Size = 0
+  for i, id in ids {
+    if i == 0 or places[ids[i - 1]].file != places[id].file { file_count += 1 }
+  }
+
+  var alike = by_surroundings(files, places, ids)
   alike.sort_by_int(set => -set.size)
   examples = alike.map(set => set[0])
   alike.sort_by_int(set => set.size)
-  Group { number, members: alike.flat_map(set => copy set), examples, file_count }
+  prove divides(alike, ids)
+  Group { number, members: joined(alike), examples, file_count }
+}
+
+// The sets hold these ids and no others.
+spec fn divides(sets: [List<PassageId>], ids: [PassageId]) -> Bool {
+  sets.sum(set => set.size) == ids.size
+    and (every id in ids {
+      any set in sets { set.has(id) }
+    })
+    and every set in sets {
+      every id in set { ids.has(id) }
+    }
+}
+
+fn joined(sets: [List<PassageId>]) -> List<PassageId> {
+  claim result.size == sets.sum(set => set.size)
+  claim every set in sets {
+    every id in set { result.has(id) }
+  }
+
+  claim every id in result {
+    any set in sets { set.has(id) }
+  }
+
+  sets.flat_map(set => copy set)
+}
+
+fn by_surroundings(
+  files: [ChangedFile],
+  places: [Place],
+  ids: [PassageId],
+) -> List<List<PassageId>> {
+  claim divides(result, ids)
+
+  var sets = Map<([u8], [u8]), List<PassageId>>()
+  for at, id in ids {
+    invariant sets.values().sum(set => set.size) == at
+    invariant every earlier in ids[..at] {
+      any _, set in sets { set.has(earlier) }
+    }
+
+    invariant every _, set in sets {
+      every member in set { ids.has(member) }
+    }
+
+    around = files[places[id].file].surroundings(places[id].index, surrounding_bytes)
+    sets.get_or_insert(around, []).push(id)
+  }
+
+  sets.values()
 }
 
 pub fn Comparison.change(self, id: PassageId) -> Change { change_at(@files, @places[id]) }

@@ -98,9 +98,11 @@ test "each passage is listed once, in its own group" (samples: List<SampleFile>)
   for found in comparison.groups {
     expect found.members.all(id => comparison.group_of[id] == found.number)
     expect found.examples.all(id => found.members.has(id))
+    expect found.file_count == Set.of(found.members.map(id => comparison.places[id].file)).size
     listed.extend(found.members)
   }
 
+  expect comparison.groups.map(found => -found.members.size).is_sorted()
   count = comparison.files.sum(file => file.patch.passages.size)
   expect listed.sorted() == List.filled_by(count, id => id)
   for id, place in comparison.places { expect comparison.first_ids[place.file] + place.index == id }
