@@ -15,8 +15,12 @@ pub type Review {
 }
   claim @of_group.size == @comparison.groups.size
   claim @of_passage.size == @comparison.places.size and @written.size == @of_passage.size
+  // What was read never changes, and only `mark_written` changes the record of what's on the disk.
+  claim every method { identical(@comparison, old @comparison) }
+  claim every method except [mark_written] { @written == old @written }
 
 pub fn Review.new(take comparison: Comparison) -> Review {
+  claim identical(result.comparison, comparison)
   claim every id in 0..comparison.places.size {
     result.verdict(id) is :undecided and not result.is_written(id)
   }
@@ -58,8 +62,6 @@ pub fn Review.decide(edit self, target: Target, verdict: Verdict) {
       and every id in 0..@of_passage.size { id == chosen or @verdict(id) == (old self).verdict(id) }
   }
 
-  claim identical(@comparison, old @comparison) and @written == old @written
-
   previous = @swap_verdict(target, verdict)
   if previous != verdict { @history.push((target, previous)) }
 }
@@ -71,6 +73,16 @@ pub fn Review.undo(edit self) -> Target? {
   target
 }
 
+// A decision either changes nothing, or is taken back exactly by one undo. Nothing calls this, and
+// it's here to be proved.
+pub fn undo_takes_back(review: Review, target: Target, verdict: Verdict) -> Bool {
+  claim result
+
+  var later = copy review
+  later.decide(target, verdict)
+  later == review or (later.undo() == target and later == review)
+}
+
 fn Review.swap_verdict(edit self, target: Target, verdict: Verdict) -> Verdict {
   match target {
     :group(number) => replace(edit @of_group[number], verdict)
@@ -80,6 +92,8 @@ fn Review.swap_verdict(edit self, target: Target, verdict: Verdict) -> Verdict {
 
 // For each of a file's passages, whether it's accepted.
 pub fn Review.accepted_in(self, file: Size) -> List<Bool> {
+  claim result.size == @comparison.files[file].patch.passages.size
+
   // A passage that's rejected or undecided is never chosen for writing.
   claim every index, is_accepted in result {
     is_accepted == (@verdict(@comparison.first_ids[file] + index) is :accepted)
@@ -92,20 +106,52 @@ pub fn Review.accepted_in(self, file: Size) -> List<Bool> {
 
 // For each of a file's passages, whether it's in the expected file.
 pub fn Review.written_in(self, file: Size) -> [Bool] {
+  claim result.size == @comparison.files[file].patch.passages.size
+  claim every index, is_written in result {
+    is_written == @is_written(@comparison.first_ids[file] + index)
+  }
+
   first = @comparison.first_ids[file]
   @written[first..first + @comparison.files[file].patch.passages.size]
 }
 
 // Records that a file now holds its accepted passages, and no others.
 pub fn Review.mark_written(edit self, file: Size) {
+  claim every id, place in @comparison.places {
+    @is_written(id)
+      == if place.file == file { @verdict(id) is :accepted } else { (old self).is_written(id) }
+  }
+
+  // No decision changes.
+  claim identical(self, Review { ..old self, written: @written })
+
   first = @comparison.first_ids[file]
   for index, is_accepted in @accepted_in(file) { @written[first + index] = is_accepted }
 }
 
+// What a file held when it was shown, or else what this review last wrote there. None is no file.
+pub fn Review.last_known(self, file: Size) -> List<u8>? {
+  @comparison.files[file].contents(@written_in(file))
+}
+
+// What a file should hold after the decisions so far.
+pub fn Review.wanted(self, file: Size) -> List<u8>? {
+  @comparison.files[file].contents(@accepted_in(file))
+}
+
 // Whether a write would change this file. It also would after a written passage is taken back.
-pub fn Review.needs_writing(self, file: Size) -> Bool { @accepted_in(file) != @written_in(file) }
+pub fn Review.needs_writing(self, file: Size) -> Bool {
+  claim result == any id, place in @comparison.places {
+    place.file == file and (@verdict(id) is :accepted) != @is_written(id)
+  }
+
+  @accepted_in(file) != @written_in(file)
+}
 
 pub fn Review.files_to_write(self) -> List<Size> {
+  claim every file in result { file < @comparison.files.size and @needs_writing(file) }
+  claim every file in 0..@comparison.files.size { result.has(file) or not @needs_writing(file) }
+
   List.filled_by(@comparison.files.size, file => Size(file)).filter(file => @needs_writing(file))
 }
 

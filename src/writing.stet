@@ -11,10 +11,27 @@ pub data Outcome {
 
 // Each file is written whole or not at all, and one that fails doesn't hold up the others.
 pub fn write_accepted(edit review: Review, expected: Path) -> Outcome {
+  // No decision changes.
+  claim identical(review.comparison, (old review).comparison)
+  claim every id in 0..review.comparison.places.size {
+    review.verdict(id) == (old review).verdict(id)
+  }
+
+  // Unless a signal came, each file is up to date afterwards, or is reported as refused.
+  claim is_stopping returned true or every file in 0..review.comparison.files.size {
+    result.refused.has(file) or not review.needs_writing(file)
+  }
+
   var outcome = Outcome {}
-  for file in review.files_to_write() {
+  pending = review.files_to_write()
+  for at, file in pending {
+    invariant identical(review.comparison, (old review).comparison)
+    invariant every other in 0..review.comparison.files.size {
+      outcome.refused.has(other) or pending[at..].has(other) or not review.needs_writing(other)
+    }
+
     // After a signal, the file that's under way is finished, and no other is begun.
-    if tasks.is_canceled() { break }
+    if is_stopping() { break }
     as_cleanup(() => write_file(edit review, file, expected)) catch e {
       outcome.refused[file] = reason(e)
       continue
@@ -25,6 +42,9 @@ pub fn write_accepted(edit review: Review, expected: Path) -> Outcome {
 
   outcome
 }
+
+// A claim can ask about calls of this, and not of `tasks.is_canceled`.
+fn is_stopping() -> Bool { tasks.is_canceled() }
 
 fn reason(e: io.Error) -> Text {
   if e.reason is :changed { "altered since it was shown" } else { "can't be written: {e.reason}" }
@@ -40,15 +60,26 @@ fn write_file(edit review: Review, file: Size, expected: Path) {
       and wanted == changed.contents((old review).accepted_in(file))
   }
 
+  // The next write to this file will expect what this one wrote, and the record of each other file
+  // stays as it was.
+  claim if succeeds {
+    review.last_known(file) == (old review).wanted(file) and not review.needs_writing(file)
+  }
+
+  claim every other in 0..review.comparison.files.size {
+    other == file
+      or (review.last_known(other) == (old review).last_known(other)
+        and review.needs_writing(other) == (old review).needs_writing(other))
+  }
+
   // A write that fails isn't recorded as done.
   claim if succeeds { guarded.change returned _ } else { identical(review, old review) }
 
-  shown = review.comparison.files[file]
   guarded.change(
     io.Folder.open_to_edit(expected),
-    shown.name,
-    seen: shown.contents(review.written_in(file)),
-    wanted: shown.contents(review.accepted_in(file)),
+    review.comparison.files[file].name,
+    seen: review.last_known(file),
+    wanted: review.wanted(file),
   )
   review.mark_written(file)
 }
