@@ -28,9 +28,33 @@ pub fn change(folder: Folder, name: Str, seen: [u8]?, wanted: [u8]?) {
     any spare_beside(_) returned spare { removed == spare }
   }
 
-  claim before exchange(_, target, _, required) { target == name and seen == required }
+  claim before Folder.open_to_write(_, _, may_create, _, _) { not may_create }
+
+  // The only bytes that are written are the wanted ones, and it's those that take the file's place.
+  claim before Folder.save_new(_, path, bytes, _, _) {
+    path == name and wanted == bytes and seen is none
+  }
+
+  claim before Folder.stage(_, path, bytes, at, _, _, _) {
+    path == name and wanted == bytes and any spare_beside(_) returned spare { at == spare }
+  }
+
+  claim before exchange(_, target, spare, required) {
+    target == name and seen == required and Folder.stage(at: spare) returned _
+  }
+
   claim before delete(_, target, required) {
     target == name and seen == required and wanted is none
+  }
+
+  // It succeeds only if it has done what was asked.
+  claim if succeeds {
+    match (seen, wanted) {
+      (some(_), some(_)) => exchange returned _
+      (some(_), none) => delete returned _
+      (none, some(_)) => Folder.save_new returned _
+      (none, none) => true
+    }
   }
 
   match (seen, wanted) {
@@ -49,6 +73,14 @@ fn create(folder: Folder, name: Str, contents: [u8]) {
 }
 
 fn overwrite(folder: Folder, name: Str, seen: [u8], wanted: [u8]) {
+  // The spare is only removed if it holds the checked old file, or this program's own new text.
+  claim before Folder.remove(_, removed, _) {
+    exchange(spare: removed) returned _
+      or (exchange failed _ and after exchange failed _ {
+        any Folder.read(_, path, _) returned found { path == removed and found == wanted }
+      })
+  }
+
   _ = folder.open_to_write(name, create: false)  // A swap would replace a read-only file too.
   spare = spare_beside(name)
   folder.stage(name, wanted, at: spare)
@@ -62,9 +94,29 @@ fn overwrite(folder: Folder, name: Str, seen: [u8], wanted: [u8]) {
 }
 
 fn exchange(folder: Folder, name: Str, spare: Str, seen: [u8]) {
+  claim never uses files except [files.read, Folder.swap, Folder.rename]
+
   // Nothing moves until the file has been found unchanged.
-  claim before Folder.swap(_, _, _, _) { check(_, name, seen) returned _ }
-  claim before Folder.rename(_, _, _, _, _) { check(_, name, seen) returned _ }
+  claim before Folder.swap(_, from, to, _) {
+    from == spare and to == name and check(_, name, seen) returned _
+  }
+
+  // The old file is replaced outright only on a disk that can't swap.
+  claim before Folder.rename(_, from, to, _, _) {
+    from == spare and to == name and check(_, name, seen) returned _ and Folder.swap returned false
+  }
+
+  // On success the new text is in place, and what a swap moved aside was found unchanged there.
+  claim if succeeds {
+    Folder.swap.calls.size == 1
+      and (Folder.swap returned true or Folder.rename returned _)
+      and after Folder.swap(_, _, _, _) returned true { check(_, spare, seen) returned _ }
+  }
+
+  // Otherwise a swap is followed by just one more, which puts the user's edit back under its name.
+  claim if fails and Folder.swap returned true {
+    Folder.swap.calls.size == 2 and Folder.rename never called
+  }
 
   check(folder, name, seen)
   if folder.swap(spare, name, durable: false) {
@@ -78,8 +130,25 @@ fn exchange(folder: Folder, name: Str, spare: Str, seen: [u8]) {
 }
 
 fn delete(folder: Folder, name: Str, seen: [u8]) {
-  // Only a file that has been found unchanged is removed.
-  claim before Folder.remove(_, removed, _) { check(_, removed, seen) returned _ }
+  claim never uses files except [files.read, Folder.rename_new, Folder.remove]
+
+  // A file is only removed if it was found unchanged under its name, and again once moved aside.
+  claim before Folder.rename_new(_, _, _, _, _) { check(_, name, seen) returned _ }
+  claim before Folder.remove(_, removed, _) {
+    Folder.rename_new(_, name, removed) returned _
+      and after Folder.rename_new(_, _, _, _, _) returned _ { check(_, removed, seen) returned _ }
+  }
+
+  claim if succeeds {
+    Folder.rename_new.calls.size == 1 and Folder.remove returned _
+  }
+
+  // One that was moved aside and found altered there is moved back.
+  claim if check failed _ {
+    every Folder.rename_new(_, from, to, _, _) returned _ {
+      from != name or Folder.rename_new(_, to, name) called
+    }
+  }
 
   check(folder, name, seen)
   spare = spare_beside(name)
