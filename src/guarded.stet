@@ -30,6 +30,10 @@ pub fn change(folder: Folder, name: Str, seen: [u8]?, wanted: [u8]?) {
 
   claim before Folder.open_to_write(_, _, may_create, _, _) { not may_create }
 
+  // A read-only file is left alone.
+  claim before exchange(_, _, _, _) { Folder.open_to_write(_, name) returned _ }
+  claim before delete(_, _, _) { Folder.open_to_write(_, name) returned _ }
+
   // The only bytes that are written are the wanted ones, and it's those that take the file's place.
   claim before Folder.save_new(_, path, bytes, _, _) {
     path == name and wanted == bytes and seen is none
@@ -59,7 +63,10 @@ pub fn change(folder: Folder, name: Str, seen: [u8]?, wanted: [u8]?) {
 
   match (seen, wanted) {
     (some(before), some(after)) => overwrite(folder, name, before, after)
-    (some(before), none) => delete(folder, name, before)
+    (some(before), none) => {
+      check_writable(folder, name)
+      delete(folder, name, before)
+    }
     (none, some(after)) => create(folder, name, after)
     (none, none) => {}
   } catch io.Error { reason: :missing | :exists | :link, .. } {
@@ -81,12 +88,13 @@ fn overwrite(folder: Folder, name: Str, seen: [u8], wanted: [u8]) {
       })
   }
 
-  _ = folder.open_to_write(name, create: false)  // A swap would replace a read-only file too.
+  check_writable(folder, name)
   spare = spare_beside(name)
   folder.stage(name, wanted, at: spare)
   exchange(folder, name, spare, seen) catch e {
     // If the spare holds anything else, it's somebody's edit that couldn't be put back.
-    if folder.read(spare) == wanted { folder.remove(spare) }
+    held = folder.read(spare) catch _ { fail e }
+    if held == wanted { folder.remove(spare) }
     fail e
   }
 
@@ -160,6 +168,9 @@ fn delete(folder: Folder, name: Str, seen: [u8]) {
 
   folder.remove(spare)
 }
+
+// The disk would let a read-only file be swapped or removed.
+fn check_writable(folder: Folder, name: Str) { _ = folder.open_to_write(name, create: false) }
 
 // A file that another program has open for writing may be about to change.
 fn check(folder: Folder, name: Str, seen: [u8]) {

@@ -1,3 +1,4 @@
+import file_details
 import system { FakeDisk, OpenFile }
 import unix { FileControl }
 
@@ -119,4 +120,28 @@ test "a file that's open for writing is refused" {
   _open = io.open_to_write("e/f")
   expect job.run() fails io.Error { reason: :busy, .. }
   expect under_name() == "old" and spares() == []
+}
+
+test "a read-only file is neither replaced nor deleted" {
+  job = each(Job.overwrite, :delete)
+  job.prepare()
+  file_details.chmod("e/f", 0o444)
+  expect job.run() fails io.Error { reason: :denied, .. }
+  expect under_name() == "old" and spares() == []
+}
+
+test "a disk that fails at any call leaves a whole file, and isn't taken for an edit" {
+  job = each(Job.all)
+  Fs.supports_swaps = each(true, false)
+  job.prepare()
+  call = each(0..=60)
+  Disk.failing_calls = [call]
+  job.run() catch e {
+    expect call < 60  // So no call was left out.
+    expect e.reason is not :changed
+    expect under_name() == job.seen or under_name() == job.wanted
+    return
+  }
+
+  expect under_name() == job.wanted and spares() == []
 }
