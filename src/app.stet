@@ -41,6 +41,32 @@ pub fn App.go_back(edit self) {
 
 // Decides what's selected.
 pub fn App.decide(edit self, verdict: Verdict) {
+  require @group_at < @review.comparison.groups.size
+  require @screen is :groups or @member_at < @group().members.size
+  spec earlier = old @review
+  spec comparison = earlier.comparison
+
+  // In the list of groups, that's the passages which make the change on the selected row, apart
+  // from those with a verdict of their own.
+  claim if old @screen is :groups {
+    every id in 0..comparison.places.size {
+      is_shown = comparison.change(id) == comparison.summary(old @group_at).change
+      @review.verdict(id)
+        == if is_shown and not earlier.has_own_verdict(id) { verdict } else { earlier.verdict(id) }
+    }
+  }
+
+  // Elsewhere, it's the selected member alone.
+  claim if old @screen is not :groups {
+    every id in 0..comparison.places.size {
+      if id == (old self).member() {
+        verdict is :undecided or @review.verdict(id) == verdict
+      } else {
+        @review.verdict(id) == earlier.verdict(id)
+      }
+    }
+  }
+
   if @screen is :groups { return @decide_group(verdict) }
   @review.decide(:passage(@member()), verdict)
   @screen = :members

@@ -250,8 +250,31 @@ pub fn Comparison.change(self, id: PassageId) -> Change { change_at(@files, @pla
 
 pub fn Comparison.file_of(self, id: PassageId) -> read ChangedFile { @files[@places[id].file] }
 
+// What the list of groups says about one of them.
+pub data Summary { change: Change, count: Size, file_count: Size, is_odd: Bool }
+
+// Takes a position in the list, which isn't the group's number.
+pub fn Comparison.summary(self, at: Size) -> Summary {
+  require at < @groups.size
+
+  // The group's members are exactly the passages that make this change, and this is how many.
+  claim every id in 0..@places.size {
+    @groups[at].members.has(id) == (@change(id) == result.change)
+  }
+
+  claim result.count == @group_of.count_of(@groups[at].number)
+
+  listed = @groups[at]
+  Summary {
+    change: @change(listed.members[0]),
+    count: listed.members.size,
+    file_count: listed.file_count,
+    is_odd: @is_odd(listed),
+  }
+}
+
 // Whether a group is so rare, beside the largest, that it probably has another cause.
-pub fn Comparison.is_odd(self, group: Group) -> Bool {
+fn Comparison.is_odd(self, group: Group) -> Bool {
   largest = @groups[0].members.size
   (group.members.size == 1 and largest > 1) or group.members.size * odd_ratio <= largest
 }

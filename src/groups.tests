@@ -5,11 +5,12 @@ import ./samples { SampleFile, versions, versions_of }
 fn comparison_of(take files: List<Versions>) -> Comparison { Comparison.new(compare_all(files)) }
 
 fn summary(comparison: Comparison) -> List<Text> {
-  comparison.groups.map(found => {
-    change = comparison.change(found.members[0])
-    odd = if comparison.is_odd(found) { " odd" } else { "" }
+  List.filled_by(comparison.groups.size, at => {
+    found = comparison.summary(at)
+    change = found.change
+    odd = if found.is_odd { " odd" } else { "" }
     "{change.kind} {change.removed.utf8_lossy()}>{change.added.utf8_lossy()}"
-      + " {found.members.size} in {found.file_count}{odd}"
+      + " {found.count} in {found.file_count}{odd}"
   })
 }
 

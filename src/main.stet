@@ -20,8 +20,9 @@ import ./writing
 claim never uses files except [files.read, io.Folder.open_to_edit, guarded.change]
 claim never uses guarded.change except [writing.write_file]
 
-// Nothing else can record that a file was written.
+// Nothing else can record that a file was written, or give a verdict.
 claim never uses Review.mark_written except [writing.write_file]
+claim never uses Review.decide except [App.decide]
 
 // Groups the changes between two folders of test snapshots, writes those that you accept into
 // EXPECTED, and prints the rest. Exits with 0 if none is left, and with 1 if some are.

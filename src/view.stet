@@ -76,7 +76,7 @@ fn groups_screen(edit app: App, columns: Size, rows: Size) {
     "Group {selected + 1} of {groups.size.with_commas()}",
     height: list_height(groups.size, rows),
     () => {
-      selected = picker("groups", groups.size, selected, i => group_row(app, groups[i], columns))
+      selected = picker("groups", groups.size, selected, i => group_row(app, i, columns))
     },
   )
 
@@ -138,19 +138,17 @@ fn passage_rows(comparison: Comparison, id: PassageId, room: Room) -> List<Row> 
   rows
 }
 
-fn group_row(app: App, group: Group, columns: Size) {
+fn group_row(app: App, at: Size, columns: Size) {
   comparison = app.review.comparison
   count_width = comparison.groups[0].members.size.with_commas().size
-  change = comparison.change(group.members[0])
+  summary = comparison.summary(at)
   ui.row(gap: 1, () => {
-    verdict_label(app.review.tally(group.members))
-    ui.label("{group.members.size.with_commas().pad_start(count_width)}×", style: Style {
-      bold: true,
-    })
+    verdict_label(app.review.tally(comparison.groups[at].members))
+    ui.label("{summary.count.with_commas().pad_start(count_width)}×", style: Style { bold: true })
 
-    ui.label(wording.describe(change, max(columns / 2 - 20, 10)), width: :fill)
-    if comparison.is_odd(group) { ui.label("odd", style: unusual) }
-    ui.label(group.file_count.with_noun("file"), align: :right, width: :fixed(count_width + 6))
+    ui.label(wording.describe(summary.change, max(columns / 2 - 20, 10)), width: :fill)
+    if summary.is_odd { ui.label("odd", style: unusual) }
+    ui.label(summary.file_count.with_noun("file"), align: :right, width: :fixed(count_width + 6))
   })
 }
 
@@ -170,7 +168,7 @@ fn members_screen(edit app: App, columns: Size, rows: Size) {
   comparison = app.review.comparison
   members = app.group().members[..]
   var selected = app.member_at
-  change = wording.describe(comparison.change(members[0]), max(columns / 2 - 20, 10))
+  change = wording.describe(comparison.summary(app.group_at).change, max(columns / 2 - 20, 10))
   title = "Member {selected + 1} of {members.size.with_commas()}: {change}"
   ui.panel(title, height: list_height(members.size, rows), () => {
     selected = picker("members", members.size, selected, i => member_row(app, members[i], columns))
