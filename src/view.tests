@@ -1,7 +1,9 @@
 // A Session runs the view with no terminal.
 import io
 import system { FakeDisk }
+import extra/tui
 import ./changed_files { Versions }
+import ./onlooker { Onlooker, Snapshot }
 import ./samples { SampleFile, color_files, review_of, versions, versions_of }
 
 with Fs, Disk, FileInfo, FileControl = FakeDisk.new()
@@ -26,8 +28,11 @@ fn start(files: [Versions]) -> Driver {
 // Returns the text on the screen after these keys, with one space between words.
 fn Driver.press(edit self, keys: Str) -> Text {
   @session.send_keys(keys)
-  frame = @session.render((edit provider) => with ui.View = edit provider { show(edit @app) })
-  frame.text().lines().map(line => line.words().list().join(" ")).join("\n")
+  @frame().text().lines().map(line => line.words().list().join(" ")).join("\n")
+}
+
+fn Driver.frame(edit self) -> Frame {
+  @session.render((edit provider) => with ui.View = edit provider { show(edit @app) })
 }
 
 test "each group is shown with its count" {
@@ -83,7 +88,7 @@ test "a member's file opens at its passage, and it can be decided there" {
   expect driver.press("\ra").contains("✓ accepted * f:102")
 }
 
-test "any keys on a screen of any size write only what's accepted" (
+test "after any keys on a screen of any size, a write follows the recorded verdicts" (
   samples: List<SampleFile>,
   choices: List<u8>,
   columns: u8,
@@ -105,6 +110,50 @@ test "any keys on a screen of any size write only what's accepted" (
     accepted = List.filled_by(changed.lines.size, i => review.verdict(first + i) is :accepted)
     expect Fs.files.get("e/{changed.name}") == changed.contents(accepted)
   }
+}
+
+// The keys that matter are drawn more often than the rest of what the screen listens for.
+table Shortcut | key: tui.Key {
+  accept       | :char('a')
+  reject       | :char('r')
+  clear        | :char('c')
+  undo         | :char('u')
+  write        | :char('w')
+  next         | :char('j')
+  up           | :up
+  inspect      | :enter
+  back         | :escape
+}
+
+type Step = press(Shortcut) | other(u8)
+
+test "keys decide what's selected on the screen, and the files show just that" (
+  snapshots: List<Snapshot>,
+  steps: List<Step>,
+) {
+  var onlooker = Onlooker.new(snapshots.first_items(4))
+  var driver = start(onlooker.versions())
+  driver.session.resize((100, each(10, 24)))  // In ten rows, the lists scroll.
+  for step in steps.first_items(40) {
+    frame = driver.frame()
+    listened_for = driver.session.active_events()
+    event: tui.Event = match step {
+      :press(shortcut) => :key(shortcut.key, :plain)
+      :other(choice) => listened_for[choice % listened_for.size]
+    }
+
+    onlooker.watch(frame, event)
+    driver.session.send_event(event)
+    screen = driver.press("")
+    expect Fs.files == onlooker.disk
+    if driver.session.has_quit() { return }
+    expect screen.contains(onlooker.counts())
+  }
+
+  // Whatever was decided last has to reach the files too.
+  onlooker.write()
+  driver.app.write()
+  expect Fs.files == onlooker.disk
 }
 
 test "nothing is written until w is pressed" {
