@@ -1,7 +1,7 @@
 // An insertion can often be placed in several ways. Going from "(a, b)" to "(a, x, b)" adds either
 // "x, " or ", x", and a diff's choice depends on the surroundings. This module chooses the way that
 // the most passages can share, across all files. The same goes for deletions.
-import ./patch { Passage, Patch, Span, Substitution, end_of }
+import ./patch { Passage, Patch, Span, Substitution, end_of, have_same_texts }
 
 // How many bytes a passage may move. This bounds the work on text that repeats itself.
 const reach = 200
@@ -10,6 +10,8 @@ const reach = 200
 type Votes { possible: Int = 0, found: Int = 0 }
 
 pub fn align(edit patches: [Patch]) {
+  claim have_same_texts(patches, old patches)
+
   for index, passages in aligned_passages(patches) { patches[index].recut(passages) }
 }
 

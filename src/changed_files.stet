@@ -17,10 +17,42 @@ pub type ChangedFile {
   pub readonly lines: List<Int>,  // the line of the expected text on which each passage starts
 } where kind is :text or patch.passages.size == 1
 
+// Whether this has the name and the two sides that were read.
+pub spec fn ChangedFile.is_from(self, versions: Versions) -> Bool {
+  @name == versions.name
+    and (if @kind is :new { versions.expected is none } else { versions.expected == @patch.before })
+    and if @kind is :missing { versions.actual is none } else { versions.actual == @patch.after }
+}
+
 // Compares each pair of versions that differ. The result is sorted by name.
 pub fn compare_all(take all_versions: List<Versions>) -> List<ChangedFile> {
+  // No file that differs is left out, and none is made up or gets another's name or text.
+  claim every versions in all_versions {
+    versions.expected == versions.actual or any file in result { file.is_from(versions) }
+  }
+
+  claim every file in result {
+    any versions in all_versions { file.is_from(versions) }
+  }
+
+  spec all = all_versions
   var files = List<ChangedFile>(), text_names = List<Text>(), text_patches = List<Patch>()
-  for versions in take all_versions {
+  for at, versions in take all_versions {
+    invariant text_names.size == text_patches.size
+    invariant every done in all[..at] {
+      done.expected == done.actual
+        or (any file in files { file.is_from(done) })
+        or any i, patch in text_patches { is_text_from(text_names[i], patch, done) }
+    }
+
+    invariant every file in files {
+      any source in all { file.is_from(source) }
+    }
+
+    invariant every i, patch in text_patches {
+      any source in all { is_text_from(text_names[i], patch, source) }
+    }
+
     if versions.expected == versions.actual { continue }
     kind = kind_of(versions)
     Versions { name, expected, actual } = take versions
@@ -41,13 +73,29 @@ pub fn compare_all(take all_versions: List<Versions>) -> List<ChangedFile> {
     }
   }
 
-  align.align(edit text_patches)
-  phrases.regroup(edit text_patches)
-  for index, patch in take text_patches {
-    files.push(changed_file(text_names[index], :text, patch))
+  files.append(text_files(text_names, text_patches))
+  files.sort_by(file => file.name[..])
+  files
+}
+
+spec fn is_text_from(name: Str, patch: Patch, versions: Versions) -> Bool {
+  name == versions.name and versions.expected == patch.before and versions.actual == patch.after
+}
+
+// The passages of text files are settled together, so that one change is cut alike in all of them.
+fn text_files(names: [Text], take patches: List<Patch>) -> List<ChangedFile> {
+  claim result.size == patches.size
+  claim every i, file in result {
+    file.kind is :text
+      and file.name == names[i]
+      and file.patch.before == patches[i].before
+      and file.patch.after == patches[i].after
   }
 
-  files.sort_by(file => file.name[..])
+  align.align(edit patches)
+  phrases.regroup(edit patches)
+  var files = List<ChangedFile>()
+  for index, patch in take patches { files.push(changed_file(names[index], :text, patch)) }
   files
 }
 

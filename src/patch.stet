@@ -39,6 +39,12 @@ pub fn Patch.recut(edit self, take passages: List<Passage>) {
   @passages = passages
 }
 
+// Whether these are patches of the same texts, however their passages are cut.
+pub spec fn have_same_texts(a: [Patch], b: [Patch]) -> Bool {
+  a.size == b.size
+    and every i, patch in a { patch.before == b[i].before and patch.after == b[i].after }
+}
+
 // Returns where the first `count` passages end, in the expected text and in the actual one.
 pub fn end_of(passages: [Passage], count: Int) -> (Size, Size) {
   last = passages.get(count - 1) else return (0, 0)

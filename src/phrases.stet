@@ -4,7 +4,7 @@
 // version number that stands beside a different checksum in each file should take one too. So
 // changes are first cut into pieces, and neighboring pieces are joined if they usually occur
 // together and neither ever occurs alone.
-import ./patch { Passage, Patch, Span, Substitution }
+import ./patch { Passage, Patch, Span, Substitution, have_same_texts }
 import ./words
 
 // A changed word, or a line of a block that's added or removed.
@@ -33,6 +33,8 @@ type Census {
 }
 
 pub fn regroup(edit patches: [Patch]) {
+  claim have_same_texts(patches, old patches)
+
   for index, passages in regrouped_passages(patches) { patches[index].recut(passages) }
 }
 
