@@ -79,20 +79,29 @@ fn run(options: Options) -> u8 {
   files = app.review.comparison.files.size
   ending = if files == 0 { ui.Ending.quit } else { run_on_screen(edit app) }
 
-  left = report.to_investigate(app.review, app.refused, skipped, options.expected.text())
-  for line in left { Console.print(line) }
+  left = print_list(app, skipped, options.expected.text())
   updated = List
     .filled_by(files, file => app.review.written_in(file).has(true))
     .count(is_updated => is_updated)
   io.print_error(
     "{equal_count.with_noun("file")} unchanged, {updated.with_commas()} updated, "
-      + "{left.size.with_noun("difference")} to investigate"
+      + "{left.with_noun("difference")} to investigate"
   )
 
   match ending {
-    :quit => if left.is_empty() { 0 } else { 1 }
+    :quit => if left == 0 { 0 } else { 1 }
     :interrupted => 130  // as a shell reports Ctrl-C
   }
+}
+
+// Returns the number of lines.
+fn print_list(app: App, skipped: [folders.Skipped], expected_folder: Str) -> Size {
+  spec list = report.to_investigate(app.review, app.refused, skipped, expected_folder)
+  claim io.printed() == list.flat_map(line => line.bytes + ['\n']) and result == list.size
+
+  lines = report.to_investigate(app.review, app.refused, skipped, expected_folder)
+  for line in lines { Console.print(line) }
+  lines.size
 }
 
 fn main() -> u8 {

@@ -124,6 +124,18 @@ test "a signal in the middle of a write leaves whole files, and a true list" wit
   })
 }
 
+test "a name that wasn't compared is listed, though all else is written" with scenarios {
+  with_snapshots(() => {
+    write_file("e/c", "a file")
+    write_file("x/c/d", "in a folder")
+    process = start_review()
+    expect process.terminal_output().contains("1 not compared")
+    expect finish(process, "aawq") == 1
+    expect process.stdout() == "e/c: not compared: a file on one side and a folder on the other\n"
+    expect read_file("e/b") == read_file("x/b") and read_file("e/c") == "a file"
+  })
+}
+
 test "folders that match need no terminal" with scenarios {
   with_snapshots(() => {
     expect run_command("e copy_of_e")

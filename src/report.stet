@@ -9,6 +9,7 @@ const quotation_columns = 60
 
 // Returns the passages that aren't both accepted and written.
 pub fn unsettled(review: Review) -> List<PassageId> {
+  claim every id in result { id < review.comparison.places.size }
   claim every id in 0..review.comparison.places.size {
     result.has(id) == not (review.verdict(id) is :accepted and review.is_written(id))
   }
@@ -29,17 +30,43 @@ pub fn to_investigate(
   skipped: [Skipped],
   expected_folder: Str,
 ) -> List<Text> {
-  comparison = review.comparison
-  prefix = expected_folder.trim_suffix("/") + "/"
+  // There's a line for each passage that's left and each name that wasn't compared, and no other.
+  claim result.size == unsettled(review).size + skipped.size
+  claim every id in unsettled(review) {
+    current_lines(review).get(id) is some(line)
+      and result.has(passage_line(review, refused, expected_folder, id, line))
+  }
+
+  claim every entry in skipped { result.has(skipped_line(expected_folder, entry)) }
+
   line_of = current_lines(review)
   var ids = unsettled(review)
-  ids.sort_by_int(id => comparison.group_of[id])
-  ids.map(id => {
-    path = visible(prefix + comparison.file_of(id).name)
-    change = describe(comparison.change(id), quotation_columns)
-    "{path}:{line_of[id]}: {status(review, refused, id)}: {change}"
-  }) + skipped.map(entry => "{visible(prefix + entry.name)}: not compared: {entry.reason}")
+  ids.sort_by_int(id => review.comparison.group_of[id])
+  ids.map(id => passage_line(review, refused, expected_folder, id, line_of[id]))
+    + skipped.map(entry => skipped_line(expected_folder, entry))
 }
+
+fn passage_line(
+  review: Review,
+  refused: Map<Size, Text>,
+  folder: Str,
+  id: PassageId,
+  line: Int,
+) -> Text {
+  claim result.starts_with(shown_path(folder, review.comparison.file_of(id).name))
+
+  path = shown_path(folder, review.comparison.file_of(id).name)
+  change = describe(review.comparison.change(id), quotation_columns)
+  "{path}:{line}: {status(review, refused, id)}: {change}"
+}
+
+fn skipped_line(folder: Str, entry: Skipped) -> Text {
+  claim result.starts_with(shown_path(folder, entry.name))
+
+  "{shown_path(folder, entry.name)}: not compared: {entry.reason}"
+}
+
+fn shown_path(folder: Str, name: Str) -> Text { visible(folder.trim_suffix("/") + "/" + name) }
 
 fn status(review: Review, refused: Map<Size, Text>, id: PassageId) -> Text {
   verdict = review.verdict(id)
