@@ -25,5 +25,6 @@
 - A file that is altered, read-only or open for writing is refused, and the others are still written. An altered file needs a new run.
 - Links, special files, unreadable files and a name that's a file on one side and a folder on the other are listed as not compared, and never written. Anything called .git is ignored.
 - A write that's killed can leave a file whose name begins with .snapreview-. It holds one version of a snapshot, so the next run lists it and doesn't remove it.
+- Before the list is printed, each expected file that differed is read again, unless it's still to be written. One that doesn't hold what was shown or last written is listed as changed during the review.
 - The screen gives line numbers as the file was read. The list gives them as the review left it.
 - Neither folder may be inside the other. If no files differ, there is no screen.

@@ -11,6 +11,7 @@ import ./changed_files
 import ./folders
 import ./groups { Comparison }
 import ./guarded
+import ./recheck
 import ./report
 import ./review { Review }
 import ./view
@@ -79,7 +80,8 @@ fn run(options: Options) -> u8 {
   files = app.review.comparison.files.size
   ending = if files == 0 { ui.Ending.quit } else { run_on_screen(edit app) }
 
-  left = print_list(app, skipped, options.expected.text())
+  changed = recheck.changed_files(app.review, options.expected.path())
+  left = print_list(app, skipped + changed, options.expected.text())
   updated = List
     .filled_by(files, file => app.review.written_in(file).has(true))
     .count(is_updated => is_updated)

@@ -1,5 +1,6 @@
 // These tests run the real main on a simulated machine with a terminal.
 import sim
+import tasks
 import server/scenarios {
   main_host, write_file, CommandResult, HostProcess, becomes_true, read_file, run_command,
   start_command,
@@ -121,6 +122,45 @@ test "a signal in the middle of a write leaves whole files, and a true list" wit
       source = if process.stdout().contains("e/{name}:") { "copy_of_e" } else { "x" }
       expect read_file("e/{name}") == read_file("{source}/{name}")
     }
+  })
+}
+
+// Types some keys, and gives the program time to act on them.
+fn press(process: HostProcess, keys: Str) {
+  process.type_text(keys)
+  expect tasks.sleep(5s) is :woke
+}
+
+test "a file that's changed back after it was written is listed" with scenarios {
+  with_snapshots(() => {
+    process = start_review()
+    press(process, "aaw")
+    write_file("e/a", "color\n")  // as a checkout would
+    expect finish(process, "q") == 1
+    expect process.stdout() == "e/a: not compared: changed during the review\n"
+  })
+}
+
+test "exit code 0 means a match, even after a write that failed partway" with scenarios {
+  files = each(
+    [("e/f", "1".bytes), ("x/f", "2".bytes)],
+    [("e/f", "1".bytes), ("x/.git", "".bytes)],
+    [("e/.git", "".bytes), ("x/f", "2".bytes)],
+  )
+  scenarios.run(main, autostart: false, files: files, () => {
+    process = start_review()
+    press(process, "aw")
+
+    // The write that takes the change back fails, perhaps after it has changed the file.
+    call = each(0..=50)
+    main_host().edit_disk((edit disk) => disk.failing_calls = [call])
+    press(process, "rw")
+    unused = main_host().edit_disk((edit disk) => replace(edit disk.failing_calls, []))
+    if call == 50 { expect not unused.is_empty() }  // So no call was left out.
+
+    code = finish(process, "awq")
+    expect code == if read_file("e/f") == read_file("x/f") { 0 } else { 1 }
+    expect process.stdout().starts_with("e/f:") == (code == 1)
   })
 }
 
