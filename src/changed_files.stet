@@ -17,11 +17,16 @@ pub type ChangedFile {
   pub readonly lines: List<Int>,  // the line of the expected text on which each passage starts
 } where kind is :text or patch.passages.size == 1
 
+// The actual output that was read, or none if there was none.
+pub spec fn ChangedFile.actual(self) -> [u8]? {
+  if @kind is :missing { none } else { @patch.after }
+}
+
 // Whether this has the name and the two sides that were read.
 pub spec fn ChangedFile.is_from(self, versions: Versions) -> Bool {
   @name == versions.name
     and (if @kind is :new { versions.expected is none } else { versions.expected == @patch.before })
-    and if @kind is :missing { versions.actual is none } else { versions.actual == @patch.after }
+    and versions.actual == @actual()
 }
 
 // Compares each pair of versions that differ. The result is sorted by name.

@@ -56,6 +56,8 @@ fn read_folders(expected: Path, actual: Path) -> folders.Scan {
 // The screen goes to the terminal even if the list is redirected. The state isn't rolled back after
 // a panic, since it has to go on matching the files.
 fn run_on_screen(edit app: App) -> ui.Ending {
+  claim identical(app.review.comparison, (old app).review.comparison)
+
   (ending, received) = terminal.take_over_output(() => {
     terminal.full_screen(time_to_stop, screen => with ScreenIo = screen.io() {
       options = ui.Options { uses_alt: false }  // Esc and then a quick key are two keys.
@@ -73,6 +75,24 @@ fn run_on_screen(edit app: App) -> ui.Ending {
 }
 
 fn run(options: Options) -> u8 {
+  // Exit code 0 means that every name was compared, and that each file which differed was found at
+  // the end to hold the actual output that was read, or to be gone if there was none.
+  claim if succeeds and result == 0 {
+    any read_folders(_, _) returned scan {
+      scan.skipped.is_empty() and every versions in scan.differing {
+        versions.expected == versions.actual
+          or recheck.was_found(options.expected.path(), versions.name, versions.actual)
+      }
+    }
+  }
+
+  // However the review ends, the list is printed, with all of the names that weren't compared.
+  claim if succeeds {
+    any read_folders(_, _) returned scan {
+      any list_what_is_left(_, listed, _, _) returned _ { listed == scan.skipped }
+    }
+  }
+
   folders.Scan { differing, equal_count, skipped } =
     read_folders(options.expected.path(), options.actual.path())
   review = Review.new(Comparison.new(changed_files.compare_all(differing)))
@@ -80,8 +100,7 @@ fn run(options: Options) -> u8 {
   files = app.review.comparison.files.size
   ending = if files == 0 { ui.Ending.quit } else { run_on_screen(edit app) }
 
-  changed = recheck.changed_files(app.review, options.expected.path())
-  left = print_list(app, skipped + changed, options.expected.text())
+  left = list_what_is_left(app, skipped, options.expected.path(), options.expected.text())
   updated = List
     .filled_by(files, file => app.review.written_in(file).has(true))
     .count(is_updated => is_updated)
@@ -94,6 +113,29 @@ fn run(options: Options) -> u8 {
     :quit => if left == 0 { 0 } else { 1 }
     :interrupted => 130  // as a shell reports Ctrl-C
   }
+}
+
+// Returns the number of lines that it printed.
+fn list_what_is_left(
+  app: App,
+  skipped: [folders.Skipped],
+  expected: Path,
+  shown_folder: Str,
+) -> Size {
+  claim if result == 0 {
+    skipped.is_empty() and every shown in app.review.comparison.files {
+      recheck.was_found(expected, shown.name, shown.actual())
+    }
+  }
+
+  claim any recheck.changed_files(_, _) returned changed {
+    any print_list(listed_app, listed, _) returned count {
+      identical(listed_app.review, app.review) and listed == skipped + changed and count == result
+    }
+  }
+
+  changed = recheck.changed_files(app.review, expected)
+  print_list(app, skipped + changed, shown_folder)
 }
 
 // Returns the number of lines.

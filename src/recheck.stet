@@ -14,6 +14,13 @@ pub fn changed_files(review: Review, expected: Path) -> List<Skipped> {
       or was_found(expected, shown.name, review.last_known(file))
   }
 
+  // So a file that has nothing else on the list was found to hold the actual output.
+  claim every file, shown in review.comparison.files {
+    if review.is_settled(file) and result.is_empty() {
+      was_found(expected, shown.name, shown.actual())
+    }
+  }
+
   var found = List<Skipped>()
   for file, shown in review.comparison.files {
     if review.needs_writing(file) or holds(expected, shown.name, review.last_known(file)) {

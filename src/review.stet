@@ -129,8 +129,17 @@ pub fn Review.mark_written(edit self, file: Size) {
   for index, is_accepted in @accepted_in(file) { @written[first + index] = is_accepted }
 }
 
+// Whether all of a file's passages are accepted and written.
+pub spec fn Review.is_settled(self, file: Int) -> Bool {
+  every id, place in @comparison.places {
+    place.file != file or (@verdict(id) is :accepted and @is_written(id))
+  }
+}
+
 // What a file held when it was shown, or else what this review last wrote there. None is no file.
 pub fn Review.last_known(self, file: Size) -> List<u8>? {
+  claim if @is_settled(file) { result == @comparison.files[file].actual() }
+
   @comparison.files[file].contents(@written_in(file))
 }
 
