@@ -60,3 +60,66 @@ test "a folder that isn't there is a failure" {
   put([("e/x", "1")])
   expect scan("e", "a") fails io.Error { reason: :missing, .. }
 }
+
+// What one side has under the name n. A folder may have a file in it.
+type Entry = absent | file(Str) | link | empty_folder | folder_with(Str)
+
+fn every_entry() -> List<Entry> {
+  [:absent, :file(""), :file("1"), :link, :empty_folder, :folder_with(""), :folder_with("1")]
+}
+
+fn Entry.make(self, side: Str) {
+  io.make_folders("./{side}")
+  match self {
+    :absent => {}
+    :file(text) => put([("{side}/n", text)])
+    :link => file_details.make_symlink("elsewhere", "./{side}/n")
+    :empty_folder => io.make_folders("./{side}/n")
+    :folder_with(text) => put([("{side}/n/f", text)])
+  }
+}
+
+fn Entry.text_at(self, name: Str) -> Str? {
+  match (self, name) {
+    (:file(text), "n") | (:folder_with(text), "n/f") => text
+    else => none
+  }
+}
+
+test "whatever two folders hold under a name, it's compared or else set aside" {
+  (expected, actual) = (each(every_entry()), each(every_entry()))
+  expected.make("e")
+  actual.make("a")
+  found = scan("e", "a")
+
+  sides = [expected, actual]
+  has_file = sides.any(side => side is :file(_))
+  has_folder = sides.any(side => side is :empty_folder | :folder_with(_))
+  if sides.has(:link) or (has_file and has_folder) {
+    expect found.skipped.map(entry => copy entry.name) == ["n"]
+    expect found.differing == [] and found.equal_count == 0
+    return
+  }
+
+  name = if has_file { "n" } else { "n/f" }
+  (before, after) = (expected.text_at(name), actual.text_at(name))
+  expect found
+    == if before != after {
+      Scan { differing: [versions(name, before, after)] }
+    } else {
+      Scan { equal_count: if before is none { 0 } else { 1 } }
+    }
+}
+
+test "a disk that fails at any call never makes a file look new, missing or unchanged" {
+  put([("e/d/f", "1"), ("a/d/f", "2"), ("e/g", "1"), ("a/g", "2")])
+  call = each(0..=40)
+  Disk.failing_calls = [call]
+  found = scan("e", "a") catch _ { return }                   // The review doesn't start.
+  if call == 40 { expect not Disk.failing_calls.is_empty() }  // So no call was left out.
+
+  compared =
+    ["d/f", "g"].filter(name => not found.skipped.any(entry => name.starts_with(entry.name)))
+  expect found.differing == compared.map(name => versions(name, "1", "2"))
+  expect found.equal_count == 0
+}

@@ -96,6 +96,7 @@ test "a read-only file is refused" {
 }
 
 test "a power cut leaves each file old or new" {
+  Fs.supports_swaps = each(true, false)
   files = every_kind()
   for file in files {
     if file.expected is some(contents) {
