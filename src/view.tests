@@ -183,3 +183,14 @@ test "a refused file is named, and keeps the program open" {
     .contains("Wrote 1 file. Not written: a.snap: altered since it was shown")
   expect not driver.session.has_quit() and Fs.files["e/a.snap"] == "mine"
 }
+
+test "a binary file is shown by its size, and written whole" {
+  var driver = start([versions("f", "a\0", "b\0c"), versions("g", none, "\0")])
+  screen = driver.press("")
+  for words in ["binary, 2 bytes → 3 bytes", "new binary file, 1 byte", "binary contents"] {
+    expect screen.contains(words)
+  }
+
+  _ = driver.press("aaw")
+  expect Fs.files["e/f"] == "b\0c" and Fs.files["e/g"] == "\0"
+}
