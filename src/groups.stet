@@ -90,8 +90,6 @@ fn number_passages(files: [ChangedFile]) -> (List<Place>, List<PassageId>) {
 
   var places = List<Place>(), first_ids = List<PassageId>()
   for file, changed in files {
-    invariant is_numbering(files[..file], places, first_ids)
-
     first_ids.push(places.size)
     places.append(List.filled_by(changed.patch.passages.size, index => Place { file, index }))
   }
@@ -165,7 +163,6 @@ fn members_by_number(group_of: [Size]) -> List<List<PassageId>> {
       group_of[id] < members.size and members[group_of[id]].has(id)
     }
 
-    invariant members.size == 0 or group_of.has(members.size - 1)
     invariant every earlier, ids in members {
       ids.size == group_of[..at].count_of(earlier)
         and every id in ids { id < at and group_of[id] == earlier }

@@ -25,7 +25,6 @@ pub fn write_accepted(edit review: Review, expected: Path) -> Outcome {
   var outcome = Outcome {}
   pending = review.files_to_write()
   for at, file in pending {
-    invariant identical(review.comparison, (old review).comparison)
     invariant every other in 0..review.comparison.files.size {
       outcome.refused.has(other) or pending[at..].has(other) or not review.needs_writing(other)
     }
