@@ -3,6 +3,7 @@
 ## Open questions about the spec
 - **What if an actual file changes during the review?** "A file altered since it was shown" is read as the expected file, since that is the one that gets overwritten. The actual output is read once, at the start, and what is written is what was shown.
 - **What does a file on one side only mean?** A file that is only in the actual folder is a new snapshot, and accepting it creates it. One that is only in the expected folder has lost its output, and accepting that deletes it. If a test runner writes actual files only for the tests that fail, don't accept that group.
+- **Does exit code 0 cover a file that matched at the start and is edited during the review?** No. Only the files that differed are kept in memory and read again.
 - **How alike must two substitutions be?** The same, byte for byte. A line that is added at two depths of indentation makes two groups, since indentation can matter.
 
 ## Rules that must always hold
@@ -12,6 +13,7 @@
 4. Every member of a group makes the substitution that the group shows, and no two groups make the same one.
 5. Nothing is written that I didn't accept, and a crash never leaves half a file.
 6. Every difference that wasn't written is on the list to investigate.
+7. Exit code 0 means that every expected file which differed now matches the actual output that was read.
 
 ## Other rules
 - A passage is made of whole words. A number such as 1.2.3 is one word, and an underscore separates words.
@@ -23,8 +25,9 @@
 - If a written passage is taken back, the next write restores its old text. A deleted file that's restored gets the default permissions, and folders are never removed.
 - Decisions aren't kept between runs. Ctrl-C or a signal begins no further write, and still prints the list.
 - A file that is altered, read-only or open for writing is refused, and the others are still written. An altered file needs a new run.
-- Links, special files, unreadable files and a name that's a file on one side and a folder on the other are listed as not compared, and never written. Anything called .git is ignored.
-- A write that's killed can leave a file whose name begins with .snapreview-. It holds one version of a snapshot, so the next run lists it and doesn't remove it.
+- Links, special files, unreadable files and a name that's a file on one side and a folder on the other are listed as not compared, and never written. Anything called .git is ignored, and so is a name that Stet's library gives to an unfinished save, such as .partial-tree-of-site.
+- A write that's killed, meets a disk fault or races with two edits can leave a file whose name begins with .snapreview-. It holds one version of a snapshot, so the next run lists it and doesn't remove it.
+- If the disk fails at the very end of a write, the file may have its new text though it's reported as not written. It then needs a new run.
 - Before the list is printed, each expected file that differed is read again, unless it's still to be written. One that doesn't hold what was shown or last written is listed as changed during the review.
 - The screen gives line numbers as the file was read. The list gives them as the review left it.
 - Neither folder may be inside the other. If no files differ, there is no screen.
