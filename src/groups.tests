@@ -108,3 +108,9 @@ test "each passage is listed once, in its own group" (samples: List<SampleFile>)
   expect listed.sorted() == List.filled_by(count, id => id)
   for id, place in comparison.places { expect comparison.first_ids[place.file] + place.index == id }
 }
+
+test "a word that becomes two is one group, whether or not a space follows it" {
+  texts = ["a = True\n", "b = True if c\n"]
+  files = texts.map(text => versions(text, text, text.replace("True", "not False")))
+  expect summary(comparison_of(files)) == ["text True>not False 2 in 2"]
+}
