@@ -114,3 +114,40 @@ test "a word that becomes two is one group, whether or not a space follows it" {
   files = texts.map(text => versions(text, text, text.replace("True", "not False")))
   expect summary(comparison_of(files)) == ["text True>not False 2 in 2"]
 }
+
+table Mark | text: Str {
+  space    | " "
+  comma    | ","
+  dot      | "."
+  opening  | "("
+  closing  | ")"
+}
+
+// Up to four marks, which stand between two words.
+type Marks { first: Mark, more: List<Mark> }
+
+fn Marks.text(self) -> Text {
+  @first.text
+    + @more.first_items(3).filter(mark => mark is not :space).map(mark => mark.text).join("")
+}
+
+// Words that appear nowhere else, with the same marks between them as surround them.
+fn phrase_of(marks: [Marks]) -> Text {
+  var text = "first"
+  for i, between in marks.first_items(3) { text.add("{between.text()}next{i}") }
+  text
+}
+
+test "a word that becomes any phrase, or the reverse, is one group whatever surrounds it" (
+  inside: List<Marks>,
+  surroundings: List<(Marks, Marks)>,
+) {
+  (removed, added) = each(("word", phrase_of(inside)), (phrase_of(inside), "word"))
+  var files: List<Versions> = [versions("alone", removed, added)]
+  for i, (lead, trail) in surroundings {
+    (start, end) = ("start{lead.text()}", "{trail.text()}end\n")
+    files.push(versions("f{i}", start + removed + end, start + added + end))
+  }
+
+  expect summary(comparison_of(files)) == ["text {removed}>{added} {files.size} in {files.size}"]
+}
