@@ -36,3 +36,11 @@ test "aligning keeps every difference" (files: List<(List<Fragment>, List<Fragme
     expect patch.apply(List.filled(patch.passages.size, true)) == text_of(files[i].1)
   }
 }
+
+test "an insertion joins the replacement beside it, unless one of them is commoner alone" {
+  expect aligned([("a;", "g(b);"), ("f(a)", "f(g(b))")]) == ["a>g(b)", "a>g(b)"]
+
+  both = ("color red", "colour dark red")
+  expect aligned([both, both, ("color", "colour")]).count(found => found == "color>colour") == 3
+  expect aligned([both, both, ("a red", "a dark red")]).count(found => found == ">dark ") == 3
+}

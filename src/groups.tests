@@ -115,6 +115,12 @@ test "a word that becomes two is one group, whether or not a space follows it" {
   expect summary(comparison_of(files)) == ["text True>not False 2 in 2"]
 }
 
+test "that holds if the diff finds the same bracket twice in one change" {
+  texts = ["a = word\n", "b = word))((\n", "c = word))((\n"]
+  files = texts.map(text => versions(text, text, text.replace("word", "f)()g(h")))
+  expect summary(comparison_of(files)) == ["text word>f)()g(h 3 in 3"]
+}
+
 table Mark | text: Str {
   space    | " "
   comma    | ","
