@@ -157,3 +157,9 @@ test "a word that becomes any phrase, or the reverse, is one group whatever surr
 
   expect summary(comparison_of(files)) == ["text {removed}>{added} {files.size} in {files.size}"]
 }
+
+test "a line break after each comma is one group" {
+  texts = ["f(a, b)\n", "g(c, d, e)\nh(i, j)\n"]
+  files = texts.map(text => versions(text, text, text.replace(", ", ",\n")))
+  expect summary(comparison_of(files)) == ["text  >\n 4 in 2"]
+}
