@@ -127,6 +127,7 @@ table Mark | text: Str {
   dot      | "."
   opening  | "("
   closing  | ")"
+  newline  | "\n"
 }
 
 // Up to four marks, which stand between two words.
@@ -162,4 +163,23 @@ test "a line break after each comma is one group" {
   texts = ["f(a, b)\n", "g(c, d, e)\nh(i, j)\n"]
   files = texts.map(text => versions(text, text, text.replace(", ", ",\n")))
   expect summary(comparison_of(files)) == ["text  >\n 4 in 2"]
+}
+
+table Gap  | unbroken: Str | broken: Str {
+  space    | " "           | " "
+  newline  | "\n"          | "\n"
+  edited   | " "           | "\n"
+  indented | "   "         | "\n  "
+}
+
+test "breaking or joining lines is one group, wherever it's done" (gaps: List<Gap>) {
+  var unbroken = "start", broken = "start"
+  for i, gap in gaps + [:edited] {
+    unbroken.add("{gap.unbroken}word{i}")
+    broken.add("{gap.broken}word{i}")
+  }
+
+  count = gaps.count(gap => gap.broken != gap.unbroken) + 1
+  expect summary(comparison_of([versions("f", unbroken, broken)])) == ["text  >\n {count} in 1"]
+  expect summary(comparison_of([versions("f", broken, unbroken)])) == ["text \n>  {count} in 1"]
 }
