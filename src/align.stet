@@ -6,6 +6,7 @@
 // "f(a)" to "f(g(b))", it may keep the first closing bracket and add the second, though elsewhere
 // it finds that "a" became "g(b)". That's settled first, and in the same way.
 import ./patch { Passage, Patch, Span, Substitution, end_of, have_same_texts }
+import ./words
 
 // How many bytes a passage may move. This bounds the work on text that repeats itself.
 const reach = 200
@@ -102,25 +103,31 @@ fn runs_from(patch: Patch, start: Size) -> List<Run> {
 }
 
 // Returns a passage that does the work of all from `first` to `last`, and changes no more bytes.
-// There is one if the bytes that are kept `between` them could be kept at the two ends instead.
+// There is one if as many bytes as are kept `between` them could be kept at the two ends instead.
 fn as_one(patch: Patch, first: Passage, last: Passage, between: Size) -> Passage? {
   removed = patch.before[first.before.start..last.before.end]
   added = patch.after[first.after.start..last.after.end]
-  var tail: Size = 0
-  while tail < between and removed[removed.size - tail - 1] == added[added.size - tail - 1] {
-    tail += 1
-  }
+  (head_bytes, tail_bytes) = shared_ends(removed, added)  // This quickly rules out nearly all.
+  if head_bytes + tail_bytes < between or removed == added { return none }
 
-  head = between - tail
-  if removed[..head] != added[..head] { return none }
-  if [removed, added].any(text => splits_word(text, head) or splits_word(text, text.size - tail)) {
-    return none
-  }
-
+  tokens = words.tokens(removed)
+  (head_tokens, tail_tokens) = shared_ends(tokens, words.tokens(added))
+  head = tokens.first_items(head_tokens).sum(token => token.size)
+  tail = tokens.last_items(tail_tokens).sum(token => token.size)
+  if head + tail < between { return none }
   Passage {
     before: Span { start: first.before.start + head, end: last.before.end - tail },
     after: Span { start: first.after.start + head, end: last.after.end - tail },
   }
+}
+
+// Returns how many items two lists share at their start, and how many others at their end.
+fn shared_ends<T: Equal>(a: [T], b: [T]) -> (Size, Size) {
+  most = min(a.size, b.size)
+  var head: Size = 0, tail: Size = 0
+  while tail < most and a[a.size - tail - 1] == b[b.size - tail - 1] { tail += 1 }
+  while head + tail < most and a[head] == b[head] { head += 1 }
+  (head, tail)
 }
 
 // The position breaks ties, so that every passage breaks them alike. A way has no votes if it only

@@ -44,3 +44,8 @@ test "an insertion joins the replacement beside it, unless one of them is common
   expect aligned([both, both, ("color", "colour")]).count(found => found == "color>colour") == 3
   expect aligned([both, both, ("a red", "a dark red")]).count(found => found == ">dark ") == 3
 }
+
+test "a number isn't cut to gather two changes" {
+  file = ("v 1.2.3, a", "v 1.2.4, b")
+  expect aligned([file, file]) == ["1.2.3>1.2.4", "a>b", "1.2.3>1.2.4", "a>b"]
+}

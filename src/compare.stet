@@ -61,6 +61,44 @@ fn Finder.replace(edit self, removed: Size, added: Size) {
   @after_at += added
 }
 
+// Compares the next part of the texts in the usual way, unless the other way changes fewer bytes.
+// That can only be so if the usual way removes something that it also adds.
+fn Finder.smaller_of(edit self, usual: fn(edit Finder), other: fn(edit Finder)) {
+  var best = @fork()
+  usual(edit best)
+  if best.adds_what_it_removes() {
+    var rival = @fork()
+    other(edit rival)
+    if rival.changed_bytes() < best.changed_bytes() { best = rival }
+  }
+
+  (@before_at, @after_at) = (best.before_at, best.after_at)
+  @found.extend(best.found)
+}
+
+// Starts at the same place, with nothing found.
+fn Finder.fork(self) -> Finder {
+  Finder { before: @before, after: @after, before_at: @before_at, after_at: @after_at }
+}
+
+fn Finder.changed_bytes(self) -> Int {
+  @found.sum(passage => passage.before.size() + passage.after.size())
+}
+
+fn Finder.adds_what_it_removes(self) -> Bool {
+  var removed = Set<[u8]>()
+  for passage in @found { removed.extend(tokens_in(@before, passage.before)) }
+  @found.any(passage => tokens_in(@after, passage.after).any(token => removed.has(token)))
+}
+
+// A run of blanks counts as one, since a part of it can be kept.
+fn tokens_in(text: [u8], span: Span) -> List<[u8]> {
+  words.tokens(text[span.start..span.end])
+    .map(token => if words.is_blank(token[0]) { token[..1] } else { token })
+}
+
+fn tokens_of(block: [[u8]]) -> List<[u8]> { block.flat_map(line => words.tokens(line)) }
+
 fn total_size(parts: [[u8]]) -> Size { parts.sum(part => part.size) }
 
 fn Finder.compare_lines(edit self, removed: [[u8]], added: [[u8]]) {
@@ -76,6 +114,14 @@ fn Finder.compare_lines(edit self, removed: [[u8]], added: [[u8]]) {
     return @keep(ending)
   }
 
+  // If lines were broken or joined, there are no pairs to find.
+  @smaller_of(
+    (edit finder) => finder.compare_in_pairs(removed, added),
+    (edit finder) => finder.compare_words(tokens_of(removed), tokens_of(added)),
+  )
+}
+
+fn Finder.compare_in_pairs(edit self, removed: [[u8]], added: [[u8]]) {
   var next_removed: Size = 0, next_added: Size = 0
   for (i, j) in diff.pair_lines(removed, added, line => line) {
     @replace(total_size(removed[next_removed..i]), total_size(added[next_added..j]))
@@ -121,15 +167,21 @@ fn Finder.replace_tokens(edit self, removed: [[u8]], added: [[u8]]) {
   for i, token in removed { @replace_beyond_blanks(token.size, added[i].size) }
 }
 
-// Keeps the blanks that both sides start with, so that indenting is one substitution at any depth.
+// Keeps the blanks that both sides start or end with, so that indenting a line, or joining it to
+// the one above, is one substitution at any depth.
 fn Finder.replace_beyond_blanks(edit self, removed: Size, added: Size) {
-  var kept: Size = 0
-  while kept < min(removed, added)
-      and words.is_blank(@before[@before_at + kept])
-      and @before[@before_at + kept] == @after[@after_at + kept] {
-    kept += 1
+  var head: Size = 0, tail: Size = 0
+  while head < min(removed, added) and @is_same_blank(head, head) { head += 1 }
+  while head + tail < min(removed, added) and @is_same_blank(removed - tail - 1, added - tail - 1) {
+    tail += 1
   }
 
-  @keep(kept)
-  @replace(removed - kept, added - kept)
+  @keep(head)
+  @replace(removed - head - tail, added - head - tail)
+  @keep(tail)
+}
+
+fn Finder.is_same_blank(self, before_offset: Size, after_offset: Size) -> Bool {
+  byte = @before[@before_at + before_offset]
+  words.is_blank(byte) and byte == @after[@after_at + after_offset]
 }
