@@ -183,3 +183,17 @@ test "breaking or joining lines is one group, wherever it's done" (gaps: List<Ga
   expect summary(comparison_of([versions("f", unbroken, broken)])) == ["text  >\n {count} in 1"]
   expect summary(comparison_of([versions("f", broken, unbroken)])) == ["text \n>  {count} in 1"]
 }
+
+test "wrapping nested tags in another is an indent and two new lines" {
+  before = "<a>\n  <a>\n    <a>\n      x\n    </a>\n  </a>\n</a>\n"
+  after = "<main>\n" + before.lines().map(line => "  {line}\n").join("") + "</main>\n"
+  expect summary(comparison_of([versions("f", before, after)]))
+    == ["text >   7 in 1", "text ><main>\n 1 in 1 odd", "text ></main>\n 1 in 1 odd"]
+}
+
+test "a new row and a lost one stand out when every row has changed" {
+  before = "row 1 color\nrow 2 color\nrow 3 color\nrow 4 color\n"
+  after = "heading\nrow 1 colour\nrow 2 colour\nrow 4 colour\n"
+  expect summary(comparison_of([versions("f", before, after)]))
+    == ["text color>colour 3 in 1", "text >heading\n 1 in 1 odd", "text row 3 color\n> 1 in 1 odd"]
+}
