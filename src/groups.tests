@@ -1,6 +1,6 @@
 import random
 import ./changed_files { Versions, compare_all }
-import ./samples { SampleFile, versions, versions_of }
+import ./samples { SampleFile, spelled, versions, versions_of }
 
 fn comparison_of(take files: List<Versions>) -> Comparison { Comparison.new(compare_all(files)) }
 
@@ -196,4 +196,41 @@ test "a new row and a lost one stand out when every row has changed" {
   after = "heading\nrow 1 colour\nrow 2 colour\nrow 4 colour\n"
   expect summary(comparison_of([versions("f", before, after)]))
     == ["text color>colour 3 in 1", "text >heading\n 1 in 1 odd", "text row 3 color\n> 1 in 1 odd"]
+}
+
+test "indenting is one group, though lines come to equal others" (lines: List<(u8, Word)>) {
+  before = lines.map(((depth, word)) => "  ".repeat(depth % 4) + "{word.text}\n").join("") + "end\n"
+  after = before.lines().map(line => "  {line}\n").join("")
+  expect summary(comparison_of([versions("f", before, after)]))
+    == ["text >   {lines.size + 1} in 1"]
+}
+
+// An edit that reaches every line.
+table Sweep | removed: Str | added: Str {
+  rename    | "color"      | "colour"
+  endings   | "\n"         | "\r\n"
+  marks     | "="          | ":"
+}
+
+type Fate = kept | gained | lost
+
+// Those lines share no word with the rest, or they could as well be read as rows that were edited.
+test "lines that come and go are apart from an edit to all the rest" (
+  sweep: Sweep,
+  fates: List<Fate>,
+) {
+  var before = "", after = "", changes = List<Text>()
+
+  // The edit occurs alone once, or it and its neighbor could count as a phrase.
+  for i, fate in [Fate.kept] + fates {
+    (usual, odd) = ("row{i} color=1\n", "{fate}{i}\n")
+    before.add(if fate is :lost { usual + odd } else { usual })
+    after.add(if fate is :gained { usual + odd } else { usual })
+    changes.push("{sweep.removed}>{sweep.added}")
+    if fate is :lost { changes.push("{odd}>") }
+    if fate is :gained { changes.push(">{odd.replace(sweep.removed, sweep.added)}") }
+  }
+
+  files = compare_all([versions("f", before, after.replace(sweep.removed, sweep.added))])
+  expect files.flat_map(file => spelled(file.patch)) == changes
 }
