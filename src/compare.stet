@@ -13,15 +13,22 @@ pub fn whole(before: [u8], after: [u8]) -> Passage {
 pub fn changes(before: [u8], after: [u8]) -> List<Passage> {
   old_lines = lines(before)
   new_lines = lines(after)
-  var finder = Finder { before, after }, next_old: Size = 0, next_new: Size = 0
-  for (i, j) in matching.matches(old_lines, new_lines) {
-    finder.compare_lines(old_lines[next_old..i], new_lines[next_new..j])
-    finder.keep(old_lines[i].size)
-    (next_old, next_new) = (i + 1, j + 1)
-  }
+  var all = Finder { before, after }
 
-  finder.compare_lines(old_lines[next_old..], new_lines[next_new..])
-  finder.found
+  // Once lines have been indented, those that are still equal may be so by chance.
+  all.smaller_of(
+    (edit finder) => finder.compare_lines(
+      old_lines,
+      new_lines,
+      matching.matches(old_lines, new_lines),
+    ),
+    (edit finder) => finder.compare_lines(
+      old_lines,
+      new_lines,
+      matching.ignoring_indents(old_lines, new_lines),
+    ),
+  )
+  all.found
 }
 
 // Each line has its ending.
@@ -101,7 +108,40 @@ fn tokens_of(block: [[u8]]) -> List<[u8]> { block.flat_map(line => words.tokens(
 
 fn total_size(parts: [[u8]]) -> Size { parts.sum(part => part.size) }
 
-fn Finder.compare_lines(edit self, removed: [[u8]], added: [[u8]]) {
+// Compares the two lines of each pair by their words, and passes on the lines between the pairs.
+fn Finder.compare_pairs(
+  edit self,
+  before: [[u8]],
+  after: [[u8]],
+  pairs: [(Size, Size)],
+  between: fn(edit Finder, [[u8]], [[u8]]),
+) {
+  var next_before: Size = 0, next_after: Size = 0
+  for (i, j) in pairs {
+    between(edit self, before[next_before..i], after[next_after..j])
+    if before[i] == after[j] {
+      @keep(before[i].size)
+    } else {
+      @compare_words(words.tokens(before[i]), words.tokens(after[j]))
+    }
+
+    (next_before, next_after) = (i + 1, j + 1)
+  }
+
+  between(edit self, before[next_before..], after[next_after..])
+}
+
+fn Finder.compare_lines(edit self, before: [[u8]], after: [[u8]], pairs: [(Size, Size)]) {
+  @compare_pairs(
+    before,
+    after,
+    pairs,
+    (edit finder, removed, added) => finder.compare_block(removed, added),
+  )
+}
+
+// Takes lines for which nothing was found on the other side.
+fn Finder.compare_block(edit self, removed: [[u8]], added: [[u8]]) {
   if removed.is_empty() or added.is_empty() {
     return @replace(total_size(removed), total_size(added))
   }
@@ -122,14 +162,26 @@ fn Finder.compare_lines(edit self, removed: [[u8]], added: [[u8]]) {
 }
 
 fn Finder.compare_in_pairs(edit self, removed: [[u8]], added: [[u8]]) {
-  var next_removed: Size = 0, next_added: Size = 0
-  for (i, j) in diff.pair_lines(removed, added, line => line) {
-    @replace(total_size(removed[next_removed..i]), total_size(added[next_added..j]))
-    @compare_words(words.tokens(removed[i]), words.tokens(added[j]))
-    (next_removed, next_added) = (i + 1, j + 1)
-  }
+  // Pairing them in order goes astray if one line was added and another was removed.
+  @smaller_of(
+    (edit finder) => finder.pair_in_order(removed, added),
+    (edit finder) => finder.compare_pairs(
+      removed,
+      added,
+      matching.ignoring_edits(removed, added),
+      (edit inner, gone, new) => inner.pair_in_order(gone, new),
+    ),
+  )
+}
 
-  @replace(total_size(removed[next_removed..]), total_size(added[next_added..]))
+// Every line of the shorter side gets a partner.
+fn Finder.pair_in_order(edit self, removed: [[u8]], added: [[u8]]) {
+  @compare_pairs(
+    removed,
+    added,
+    diff.pair_lines(removed, added, line => line),
+    (edit finder, gone, new) => finder.replace(total_size(gone), total_size(new)),
+  )
 }
 
 fn line_ending_size(line: [u8]) -> Size {

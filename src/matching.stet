@@ -1,5 +1,6 @@
 // Says which lines, or which tokens, are the same in two versions.
 import diff
+import ./words
 
 // A stretch with more changes than this is left as the diff found it, which bounds the work.
 const max_changes_to_retry = 500
@@ -33,6 +34,41 @@ pub fn matches(before: [[u8]], after: [[u8]]) -> List<(Size, Size)> {
 
   best = all_in_place(before, after, kept.size - 1) else copy kept[1..kept.size - 1]
   best.map(((i, j)) => (Size(i), Size(j)))
+}
+
+// Pairs the lines that are the same apart from the spacing at their ends.
+pub fn ignoring_indents(before: [[u8]], after: [[u8]]) -> List<(Size, Size)> {
+  matches(before.map(line => line.trim()), after.map(line => line.trim()))
+}
+
+// Pairs the lines that have the same words, apart from those that were edited. A word counts as
+// edited if one version has more of it than the other.
+pub fn ignoring_edits(before: [[u8]], after: [[u8]]) -> List<(Size, Size)> {
+  var gained = Map<[u8], Int>()
+  for line in before {
+    for token in words.tokens(line) { gained.get_or_insert(token, 0) -= 1 }
+  }
+
+  for line in after {
+    for token in words.tokens(line) { gained.get_or_insert(token, 0) += 1 }
+  }
+
+  (old_keys, new_keys) = (unedited_words(before, gained), unedited_words(after, gained))
+  matches(old_keys.map(key => key.words[..]), new_keys.map(key => key.words[..]))
+    .map(((i, j)) => (old_keys[i].line, new_keys[j].line))
+}
+
+type LineKey { line: Size, words: List<u8> }
+
+// Leaves out the lines that have none, since nothing says that two of those belong together.
+fn unedited_words(lines: [[u8]], gained: Map<[u8], Int>) -> List<LineKey> {
+  var keys = List<LineKey>()
+  for line, text in lines {
+    kept = words.tokens(text).filter(token => gained[token] == 0 and words.has_word(token))
+    if not kept.is_empty() { keys.push(LineKey { line, words: concat(kept) }) }
+  }
+
+  keys
 }
 
 // The diff only estimates when there are very many changes, and in a long table whose rows repeat
