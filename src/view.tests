@@ -194,3 +194,16 @@ test "a binary file is shown by its size, and written whole" {
   _ = driver.press("aaw")
   expect Fs.files["e/f"] == "b\0c" and Fs.files["e/g"] == "\0"
 }
+
+test "an example shows its change after a terminal's color codes" {
+  lead = "\x1b[1m#\x1b[m ".repeat(8)
+  var driver = start([versions("f", "{lead}total 5\n", "{lead}total 6\n")])
+  screen = driver.press("")
+  expect screen.contains("total 5") and screen.contains("total 6")
+}
+
+test "a long word is shown where it differs" {
+  stem = "data".repeat(30)
+  var driver = start([versions("f", "{stem}Old\n", "{stem}New\n")])
+  expect driver.press("").count("dataOld") == 2  // in the group's row and in its example
+}
