@@ -1,4 +1,5 @@
 import ./changed_files { compare_all }
+import ./groups { Comparison }
 import ./samples { versions }
 
 // Draws the first passage, with brackets around what's in reverse video.
@@ -30,4 +31,27 @@ test "a change far along a line is still in sight" {
 
 test "a change of line ending can be seen" {
   expect drawn("a\nb\n", "a\r\nb\n") == ["- a[↵]", "+ a[␍↵]"]
+}
+
+// Some of these take many more columns than bytes, and some take fewer.
+table Glyph | text: Str {
+  letter    | "x"
+  accent    | "é"
+  wide      | "東"
+  code      | "\x1b[0m"
+  control   | "\x01"
+  tab       | "\t"
+}
+
+test "whatever comes before a difference, it's in sight" (lead: List<Glyph>, stem: u8, extra: u8) {
+  start = lead.map(glyph => glyph.text).join("") + " " + each("x", "é").repeat(stem)
+  (before, after) = ("{start}Y\n", "{start}Z\n")
+  files = compare_all([versions("f", before, after)])
+  columns = 30 + extra / 2
+  shown = rows(files[0], 0, Room { columns, context_lines: 0, changed_lines: 1 })
+    .map(row => tui.truncate(row.map(run => run.text).join(""), columns))
+  expect shown[0].contains("Y") and shown[1].contains("Z")
+
+  words = wording.describe(Comparison.new(files).change(0), columns / 3)
+  expect words.contains("Y") and words.contains("Z")
 }
