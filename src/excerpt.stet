@@ -2,7 +2,7 @@
 import extra/tui { Run, Style }
 import ./changed_files { ChangedFile, is_binary, line_breaks }
 import ./styles
-import ./wording { clipped, visible }
+import ./wording { clipped, ending, long_shared_start }
 
 pub type Row = List<Run>
 
@@ -24,10 +24,18 @@ pub fn rows(file: ChangedFile, index: Size, room: Room) -> List<Row> {
     [removed, added].all(side => side.ends_with("\n") or (side.is_empty() and lead.is_empty()))
   trail = if ends_line { "" } else { rest_of_line }
 
+  // A long word is shown from shortly before the place where it differs.
+  shared = long_shared_start(removed, added, room.columns / 4)
+  start = if shared == 0 {
+    lead
+  } else {
+    ending(concat([file.surroundings(index, room.columns).0, removed[..shared]]), room.columns / 2)
+  }
+
   span = file.patch.passages[index].before
   var found = lines_above(file.patch.before[..span.start], room)
-  found.append(version_rows("- ", lead, removed, trail, styles.removed, room))
-  found.append(version_rows("+ ", lead, added, trail, styles.added, room))
+  found.append(version_rows("- ", start, removed[shared..], trail, styles.removed, room))
+  found.append(version_rows("+ ", start, added[shared..], trail, styles.added, room))
   below = file.patch.before[span.end..]
   found + lines_below(if ends_line { below } else { below.cut('\n').1 else [] }, room)
 }
@@ -35,13 +43,8 @@ pub fn rows(file: ChangedFile, index: Size, room: Room) -> List<Row> {
 // Returns the text on each side of a passage. What leads up to it is kept short, so that the
 // passage is in sight however long its line is.
 pub fn around(file: ChangedFile, index: Size, columns: Size) -> (Text, Text) {
-  lead_bytes = columns / 2
   (lead, trail) = file.surroundings(index, 4 * columns + 4)
-  if lead.size <= lead_bytes { return (visible(lead), clipped(trail, columns)) }
-
-  var start = lead.size - lead_bytes
-  while start < lead.size and lead[start] is 0x80..=0xbf { start += 1 }  // Don't cut a character.
-  ("…" + visible(lead[start..]), clipped(trail, columns))
+  (ending(lead, columns / 2), clipped(trail, columns))
 }
 
 fn version_rows(

@@ -46,11 +46,40 @@ pub fn clipped(bytes: [u8], columns: Size) -> Text {
   tui.truncate(visible(start.trim_partial_char()) + "…", columns)
 }
 
+// The end of some contents, in at most this many columns after the … that marks a cut.
+pub fn ending(bytes: [u8], columns: Size) -> Text {
+  var start = max(bytes.size - columns, 0)
+  while start < bytes.size
+      and (is_inside_char(bytes, start) or tui.display_width(visible(bytes[start..])) > columns) {
+    start += 1
+  }
+
+  if start == 0 { visible(bytes) } else { "…" + visible(bytes[start..]) }
+}
+
+fn is_inside_char(bytes: [u8], at: Size) -> Bool { at > 0 and bytes.get(at) is some(0x80..=0xbf) }
+
+// How many bytes two versions share before they differ, if that's too much to show in this many
+// columns. Otherwise it's 0.
+pub fn long_shared_start(removed: [u8], added: [u8], columns: Size) -> Size {
+  var size: Size = 0
+  while size < min(removed.size, added.size) and removed[size] == added[size] { size += 1 }
+  while is_inside_char(removed, size) { size -= 1 }
+  if clipped(removed[..size], columns).ends_with("…") { size } else { 0 }
+}
+
+// Quotes one version of a change. Of the `shared` bytes at its start, only the last few are shown.
+fn quoted(bytes: [u8], shared: Size, columns: Size) -> Text {
+  lead = ending(bytes[..shared], columns / 2)
+  "“{lead}{clipped(bytes[shared..], max(columns - tui.display_width(lead), 0))}”"
+}
+
 // One line that says what a change does. Each quotation takes at most `columns`. The marks are
 // curly because snapshots are full of straight ones.
 pub fn describe(change: Change, columns: Size) -> Text {
-  removed = "“{clipped(change.removed, columns)}”"
-  added = "“{clipped(change.added, columns)}”"
+  shared = long_shared_start(change.removed, change.added, max(columns - 2, 0))
+  removed = quoted(change.removed, shared, columns)
+  added = quoted(change.added, shared, columns)
   match change.kind {
     :missing => "no actual output (accepting deletes the file)"
     :binary => "binary, {byte_count(change.removed)} → {byte_count(change.added)}"
