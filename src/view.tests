@@ -207,3 +207,9 @@ test "a long word is shown where it differs" {
   var driver = start([versions("f", "{stem}Old\n", "{stem}New\n")])
   expect driver.press("").count("dataOld") == 2  // in the group's row and in its example
 }
+
+test "a file that's one long line opens at its passage" {
+  line = List.filled_by(600, i => "id {i}").join(", ")
+  var driver = start([versions("f", line, line.replace("id 400", "id NaN"))])
+  expect driver.press("\r\r").contains(`{+NaN+}`)
+}
