@@ -213,3 +213,16 @@ test "a file that's one long line opens at its passage" {
   var driver = start([versions("f", line, line.replace("id 400", "id NaN"))])
   expect driver.press("\r\r").contains(`{+NaN+}`)
 }
+
+test "a file opens at its passage, however its lines wrap" (
+  line_lengths: List<u8>,
+  columns: u8,
+  rows: u8,
+) {
+  word = each("some words ", "x", "東京", "\x1b[0m")
+  lead = line_lengths.last_items(6).map(length => word.repeat(length)).join("\n")
+  rest = "more\n".repeat(50)
+  var driver = start([versions("f", "{lead} 5\n{rest}", "{lead} 6\n{rest}")])
+  driver.session.resize((30 + columns / 2, 8 + rows / 6))
+  expect driver.press("\r\r").contains("[-5")
+}
