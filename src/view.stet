@@ -226,12 +226,17 @@ fn last_columns(text: Str, columns: Size) -> Text {
 }
 
 fn file_screen(title: Str, page: whole_file.Page) {
-  ui.panel(title, padding: (1, 0), () => {
+  ui.panel(title, padding: (1, 0), () => ui.with_size((columns, rows) => {
     ui.scroll_list("file", page.rows.size, i => ui.styled_text(page.rows[i]))
-    if ui.after("open at the passage", 0ms) { ui.scroll_to("file", max(page.marked_row - 3, 0)) }
+    if ui.after("open at the passage", 0ms) {
+      text_columns = max(columns - 1, 0)  // The last has the scroll bar.
+      ui.scroll_to("file", page.marked_row)
+      ui.scroll_by("file", page.marked_depth(text_columns) - min(rows / 4, 3))
+    }
+
     if ui.is_pressed(:char('j')) { ui.scroll_by("file", 1) }
     if ui.is_pressed(:char('k')) { ui.scroll_by("file", -1) }
-  })
+  }))
 }
 
 fn quit_dialog(edit app: App) {

@@ -10,7 +10,8 @@ const max_row_bytes = 1000
 
 pub data Page {
   rows: List<Row> = [[]],
-  marked_row: Size = 0,  // where the passage that's being inspected starts
+  marked_row: Size = 0,   // where the passage that's being inspected starts
+  marked_byte: Size = 0,  // and where it starts in that row
   last_row_bytes: Size = 0,
 }
 
@@ -18,7 +19,7 @@ pub fn page(file: ChangedFile, marked: Size) -> Page {
   var page = Page {}
   for index in 0..file.patch.passages.size {
     page.add(file.patch.unchanged(index), Style {}, is_change: false)
-    if index == marked { page.marked_row = page.rows.size - 1 }
+    if index == marked { page.mark() }
     page.add_change("[-", file.patch.removed(index), "-]", Style {
       ..styles.removed,
       reverse: index == marked,
@@ -35,6 +36,25 @@ pub fn page(file: ChangedFile, marked: Size) -> Page {
   page.add(file.patch.unchanged(file.patch.passages.size), Style {}, is_change: false)
   page
 }
+
+// A row that's wider than the screen wraps. This says how far down in its row the marked passage
+// is.
+pub fn Page.marked_depth(self, columns: Size) -> Size {
+  var ahead: Int = @marked_byte, depth: Size = 0
+  for line in tui.wrap(@rows[@marked_row], columns) {
+    ahead -= text_size(line)
+    if ahead >= 0 { depth += 1 }
+  }
+
+  depth
+}
+
+fn Page.mark(edit self) {
+  @marked_row = @rows.size - 1
+  @marked_byte = text_size(@rows[@marked_row])
+}
+
+fn text_size(row: [Run]) -> Size { row.sum(run => run.text.size) }
 
 fn ends_line(file: ChangedFile, index: Size) -> Bool {
   file.patch.removed(index).ends_with("\n") or file.patch.added(index).ends_with("\n")
