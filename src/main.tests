@@ -125,6 +125,20 @@ test "a signal in the middle of a write leaves whole files, and a true list" wit
   })
 }
 
+test "Ctrl-C in the middle of a write begins no other file" with scenarios {
+  with_snapshots(() => {
+    process = start_review()
+    _ = sim.pause_at_file_operation(
+      5,
+      1m,
+      () => finish(process, "aaw"),
+      _ => process.type_text("\x03"),
+    )
+    expect process.wait_for_exit(1m) == 130
+    expect read_file("e/a") == "colour\n" and read_file("e/b") == "color is 5\n"
+  })
+}
+
 // Types some keys, and gives the program time to act on them.
 fn press(process: HostProcess, keys: Str) {
   process.type_text(keys)
