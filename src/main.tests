@@ -139,6 +139,39 @@ test "Ctrl-C in the middle of a write begins no other file" with scenarios {
   })
 }
 
+test "Ctrl-C and a signal stop a write at the same file, whenever they come" with scenarios {
+  with_snapshots(() => {
+    (keys, operation) = (each("aaw", "aaqw"), each(1..=50))
+    outcomes = [true, false].map(is_key => {
+      for name in ["a", "b"] {
+        write_file("e/{name}", read_file("copy_of_e/{name}") else panic("it's there"))
+      }
+
+      process = start_review()
+      (_, paused) = sim.pause_at_file_operation(
+        operation,
+        1m,
+        () => press(process, keys),
+        _ => if is_key { process.type_text("\x03") } else { process.signal(:int) },
+      )
+      if paused is none { process.type_text("q") }
+      _ = process.wait_for_exit(1m)
+      (process.stdout(), read_file("e/a"), read_file("e/b"))
+    })
+
+    expect outcomes[0] == outcomes[1]
+  })
+}
+
+test "keys that are typed during a write aren't lost" with scenarios {
+  with_snapshots(() => {
+    process = start_review()
+    (code, _) =
+      sim.pause_at_file_operation(5, 1m, () => finish(process, "aw"), _ => process.type_text("awq"))
+    expect code == 0
+  })
+}
+
 // Types some keys, and gives the program time to act on them.
 fn press(process: HostProcess, keys: Str) {
   process.type_text(keys)
