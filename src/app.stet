@@ -1,5 +1,6 @@
 // Where the user is in a review, and what each of her commands does.
 import ./groups { Group, PassageId }
+import ./keyboard
 import ./review { Review, Verdict }
 import ./whole_file
 import ./writing
@@ -105,7 +106,7 @@ pub fn App.undo(edit self) {
 }
 
 pub fn App.write(edit self) {
-  outcome = writing.write_accepted(edit @review, @expected_folder)
+  outcome = keyboard.until_ctrl_c(() => writing.write_accepted(edit @review, @expected_folder))
   @refused = outcome.refused
   wrote = "Wrote {outcome.written.with_noun("file")}."
   @notice = if @refused.is_empty() {

@@ -11,6 +11,7 @@ import ./changed_files
 import ./folders
 import ./groups { Comparison }
 import ./guarded
+import ./keyboard { Held, Keyboard, Listener, Replay, Typed }
 import ./recheck
 import ./report
 import ./review { Review }
@@ -61,9 +62,13 @@ fn run_on_screen(edit app: App) -> ui.Ending {
   (ending, received) = terminal.take_over_output(() => {
     terminal.full_screen(time_to_stop, screen => with ScreenIo = screen.io() {
       options = ui.Options { uses_alt: false }  // Esc and then a quick key are two keys.
-      ui.run_without_undo(options, (edit provider) => with ui.View = edit provider {
-        view.show(edit app)
-      })
+      with Held = Typed {} {
+        with Keyboard = Listener {}, ScreenIo = Replay {} {
+          ui.run_without_undo(options, (edit provider) => with ui.View = edit provider {
+            view.show(edit app)
+          })
+        }
+      }
     })
   }) catch e {
     fail Failure { message: "can't use the terminal: {e}" }

@@ -249,7 +249,7 @@ fn quit_dialog(edit app: App) {
       app.is_asking_to_quit = false
 
       // If a file was refused, she gets to see why while her decisions still exist.
-      if app.refused.is_empty() { ui.quit() }
+      if app.review.files_to_write().is_empty() { ui.quit() }
     }
 
     if ui.is_pressed(:char('d'), help: "discard and quit") { ui.quit() }

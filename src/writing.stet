@@ -17,7 +17,7 @@ pub fn write_accepted(edit review: Review, expected: Path) -> Outcome {
     review.verdict(id) == (old review).verdict(id)
   }
 
-  // Unless a signal came, each file is up to date afterwards, or is reported as refused.
+  // Unless a signal or Ctrl-C came, each file is up to date afterwards, or is reported as refused.
   claim is_stopping returned true or every file in 0..review.comparison.files.size {
     result.refused.has(file) or not review.needs_writing(file)
   }
@@ -29,7 +29,7 @@ pub fn write_accepted(edit review: Review, expected: Path) -> Outcome {
       outcome.refused.has(other) or pending[at..].has(other) or not review.needs_writing(other)
     }
 
-    // After a signal, the file that's under way is finished, and no other is begun.
+    // After a signal or Ctrl-C, the file that's under way is finished, and no other is begun.
     if is_stopping() { break }
     as_cleanup(() => write_file(edit review, file, expected)) catch e {
       outcome.refused[file] = reason(e)

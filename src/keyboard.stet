@@ -1,0 +1,71 @@
+// On the screen, Ctrl-C is a key and not a signal, and the view reads no keys while it's busy. This
+// module reads them meanwhile, and keeps them for it.
+import screen_io { ScreenIo }
+import tasks
+
+const ctrl_c: u8 = 3
+const max_read_bytes = 4096
+
+pub port Keyboard {
+  wait_for_ctrl_c() within forever -> pressed
+}
+
+default Keyboard = NoKeyboard {}
+
+// Runs `work`, and cancels it if Ctrl-C is pressed.
+pub fn until_ctrl_c<R>(work: fn() -> R) -> R {
+  tasks.cancel_when(work, () => { _ = Keyboard.wait_for_ctrl_c() })
+}
+
+// For a view that has no terminal, as in a test.
+type NoKeyboard {}
+
+NoKeyboard is Keyboard {
+  fn wait_for_ctrl_c(self) -> Keyboard.wait_for_ctrl_c {
+    _ = tasks.sleep(forever)
+    :canceled
+  }
+}
+
+// What has been typed, and hasn't yet reached the view.
+pub data Typed { bytes: List<u8> = [] }
+
+// Ctrl-C overtakes the keys that are waiting.
+fn Typed.add(edit self, more: [u8]) {
+  if more.has(ctrl_c) { @bytes = [ctrl_c] } else { @bytes.extend(more) }
+}
+
+fn Typed.next(edit self, max_bytes: Size) -> List<u8> {
+  rest = @bytes.split_off(min(max_bytes, @bytes.size))
+  replace(edit @bytes, rest)
+}
+
+pub shared port Held = Typed { add, next }
+
+pub data Listener {}
+
+pub Listener is Keyboard {
+  fn wait_for_ctrl_c(self) -> Keyboard.wait_for_ctrl_c {
+    loop {
+      match ScreenIo.read(max_read_bytes) {
+        :bytes(keys) => {
+          Held.add(keys)
+          if keys.has(ctrl_c) { return :pressed }
+        }
+        :closed | :timed_out | :canceled | :malformed => return :canceled
+      }
+    }
+  }
+}
+
+// Gives the view the keys that were held, ahead of any others.
+pub data Replay {}
+
+pub Replay is ScreenIo {
+  fn read(self, max_bytes: Size) -> ScreenIo.read {
+    held = Held.next(max_bytes)
+    if held.is_empty() { ScreenIo.read(max_bytes) } else { :bytes(held) }
+  }
+
+  forward size, palette, is_full_screen, hold, release, draw, write, wait_for_resize, suspend
+}
