@@ -135,3 +135,11 @@ test "groups accepted in any order end as the actual files" (
   expect write_accepted(edit review, "e").refused.is_empty()
   for file in files { expect on_disk(file.name) == file.actual }
 }
+
+test "a snapshot whose name gains a capital is renamed on a disk that ignores case" {
+  Fs.ignores_case = true
+  var review = start([versions("Login", none, "new"), versions("login", "old", none)])
+  accept_all(edit review)
+  expect write_accepted(edit review, "e") == Outcome { written: 2 }
+  expect Fs.files.keys() == ["e/Login"]
+}
