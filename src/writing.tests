@@ -143,3 +143,19 @@ test "a snapshot whose name gains a capital is renamed on a disk that ignores ca
   expect write_accepted(edit review, "e") == Outcome { written: 2 }
   expect Fs.files.keys() == ["e/Login"]
 }
+
+test "any rename is written at once, and so is taking it back" {
+  Fs.ignores_case = each(true, false)
+  names = ["a", "A", "b", "d/a", "d/A"]
+  (from, to) = (each(names), each(names))
+  if from == to { return }
+  var review = start([versions(from, "old", none), versions(to, none, "new")])
+
+  accept_all(edit review)
+  expect write_accepted(edit review, "e") == Outcome { written: 2 }
+  expect Fs.files.keys() == ["e/{to}"] and on_disk(to) == "new".bytes
+
+  while review.undo() is not none {}
+  expect write_accepted(edit review, "e") == Outcome { written: 2 }
+  expect Fs.files.keys() == ["e/{from}"] and on_disk(from) == "old".bytes
+}
