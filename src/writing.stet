@@ -23,7 +23,9 @@ pub fn write_accepted(edit review: Review, expected: Path) -> Outcome {
   }
 
   var outcome = Outcome {}
-  pending = review.files_to_write()
+
+  // Deletions go first. On a disk that ignores case, one may free the name of a new file.
+  pending = review.files_to_write().sorted_by(file => review.wanted(file) is not none)
   for at, file in pending {
     invariant every other in 0..review.comparison.files.size {
       outcome.refused.has(other) or pending[at..].has(other) or not review.needs_writing(other)
