@@ -1,9 +1,11 @@
 # Notes
 
 ## Open questions about the spec
-- **What if an actual file changes during the review?** "A file altered since it was shown" is read as the expected file, since that is the one that gets overwritten. The actual output is read once, at the start, and what is written is what was shown.
+- **What if an actual file changes during the review?** "A file altered since it was shown" is read as the expected file, since that is the one that gets overwritten. The actual output is read once, at the start, and what is written is what was shown. So if the tests are still running, a snapshot whose output comes late can be deleted, with exit code 0. The alternative is to read the actual file again at each write, and refuse it if it differs.
 - **What does a file on one side only mean?** A file that is only in the actual folder is a new snapshot, and accepting it creates it. One that is only in the expected folder has lost its output, and accepting that deletes it. If a test runner writes actual files only for the tests that fail, don't accept that group.
 - **Does exit code 0 cover a file that matched at the start and is edited during the review?** No. Only the files that differed are kept in memory and read again.
+- **On a disk that can't swap two files, such as NFS, which risk is the lesser?** A file is checked and then replaced, so an edit in the instant between is overwritten, against rule 3. The alternative is to move it aside first, and then a crash could leave it only under a .snapreview- name. A third way is to refuse such disks.
+- **Should a deleted file get its permissions back if the deletion is undone?** It gets the default ones, so a private file becomes readable by others, and a script can no longer be run.
 - **How alike must two substitutions be?** The same, byte for byte. A line that is added at two depths of indentation makes two groups, since indentation can matter.
 
 ## Rules that must always hold
@@ -18,12 +20,15 @@
 ## Other rules
 - A passage is made of whole words. A number such as 1.2.3 is one word, and an underscore separates words.
 - Neighboring changes, such as the words of a phrase or the lines of a block, are one passage if they usually occur together and neither ever occurs alone.
+- One edit can still make several groups: where it touches another change, where only punctuation parts two of its occurrences, and where the lines that it adds or joins look like their neighbors, as closing tags do.
+- A long word is quoted from shortly before the place where its two versions differ.
 - A binary file, which is one with a zero byte, is one passage. So is a new or a missing file. All missing files make one group.
 - Groups are listed largest first. One is marked odd if it's at most a tenth the size of the largest, or has one member while the largest has more.
 - A group's members are listed with the rarest surroundings first.
 - A member's own verdict, marked with a star, outranks its group's, whichever came first. Clearing it makes it follow the group again.
-- If a written passage is taken back, the next write restores its old text. A deleted file that's restored gets the default permissions, and folders are never removed.
-- Decisions aren't kept between runs. Ctrl-C or a signal begins no further write, and still prints the list.
+- If a written passage is taken back, the next write restores its old text. Folders are never removed.
+- A write deletes files before it changes or creates any. It replaces a file, so another hard link to it keeps the old text.
+- Decisions aren't kept between runs. After Ctrl-C or a signal, the file that's being written is finished, no other is begun, and the list is still printed. Other keys wait for a write to end.
 - A file that is altered, read-only or open for writing is refused, and the others are still written. An altered file needs a new run.
 - Links, special files, unreadable files and a name that's a file on one side and a folder on the other are listed as not compared, and never written. Anything called .git is ignored, and so is a name that Stet's library gives to an unfinished save, such as .partial-tree-of-site.
 - A write that's killed, meets a disk fault or races with two edits can leave a file whose name begins with .snapreview-. It holds one version of a snapshot, so the next run lists it and doesn't remove it.
