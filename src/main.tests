@@ -139,6 +139,19 @@ test "Ctrl-C in the middle of a write begins no other file" with scenarios {
   })
 }
 
+test "a second w doesn't resume a write that Ctrl-C stopped" with scenarios {
+  with_snapshots(() => {
+    process = start_review()
+    _ = sim.pause_at_file_operation(
+      5,
+      1m,
+      () => finish(process, "aaww"),
+      _ => process.type_text("\x03"),
+    )
+    expect process.wait_for_exit(1m) == 130 and read_file("e/b") == "color is 5\n"
+  })
+}
+
 test "Ctrl-C and a signal stop a write at the same file, whenever they come" with scenarios {
   with_snapshots(() => {
     (keys, operation) = (each("aaw", "aaqw"), each(1..=50))
