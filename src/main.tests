@@ -152,6 +152,29 @@ test "a second w doesn't resume a write that Ctrl-C stopped" with scenarios {
   })
 }
 
+test "whatever was typed ahead, only the file that's under way changes after Ctrl-C" (
+  choices: List<u8>,
+  operation: u8,
+) with scenarios {
+  keys = ["w", "qw", "a", "r", "u", "k"]
+  typed_ahead = choices.first_items(8).map(choice => keys[choice % keys.size]).join("")
+  with_snapshots(() => {
+    process = start_review()
+    (_, paused) = sim.pause_at_file_operation(
+      1 + operation % 20,
+      1m,
+      () => press(process, "aaw{typed_ahead}"),
+      _ => {
+        process.type_text("\x03")
+        (read_file("e/a"), read_file("e/b"))
+      },
+    )
+    (a, b) = paused else panic("two files take more operations than that")
+    expect process.wait_for_exit(1m) is not none
+    expect read_file("e/a") == a or read_file("e/b") == b
+  })
+}
+
 test "Ctrl-C and a signal stop a write at the same file, whenever they come" with scenarios {
   with_snapshots(() => {
     (keys, operation) = (each("aaw", "aaqw"), each(1..=50))
