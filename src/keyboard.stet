@@ -35,26 +35,28 @@ fn Typed.add(edit self, more: [u8]) {
   if more.has(ctrl_c) { @bytes = [ctrl_c] } else { @bytes.extend(more) }
 }
 
+fn Typed.has_ctrl_c(self) -> Bool { @bytes.has(ctrl_c) }
+
 fn Typed.next(edit self, max_bytes: Size) -> List<u8> {
   rest = @bytes.split_off(min(max_bytes, @bytes.size))
   replace(edit @bytes, rest)
 }
 
-pub shared port Held = Typed { add, next }
+pub shared port Held = Typed { add, has_ctrl_c, next }
 
 pub data Listener {}
 
 pub Listener is Keyboard {
   fn wait_for_ctrl_c(self) -> Keyboard.wait_for_ctrl_c {
-    loop {
+    // One that's still held counts too, since the view first acts on the keys that it has read.
+    while not Held.has_ctrl_c() {
       match ScreenIo.read(max_read_bytes) {
-        :bytes(keys) => {
-          Held.add(keys)
-          if keys.has(ctrl_c) { return :pressed }
-        }
+        :bytes(keys) => Held.add(keys)
         :closed | :timed_out | :canceled | :malformed => return :canceled
       }
     }
+
+    :pressed
   }
 }
 
