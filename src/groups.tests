@@ -72,6 +72,20 @@ test "that holds in a long table whose rows repeat" {
   expect found.size == if heading.is_empty() { 1 } else { 2 }
 }
 
+test "it also holds if the table gains a row in its middle" {
+  var rng = random.new(1)
+  rows = List.filled_by(each(30, 3000), _ => {
+    List.filled_by(3, _ => Word.all[rng.below(3)].text).join(",") + "\n"
+  })
+
+  (top, bottom) = (rows[..rows.size / 2].join(""), rows[rows.size / 2..].join(""))
+  added = each("new row\n", "other,colour,other\n")
+  before = top + bottom
+  files = [versions("f", before, (top + added + bottom).replace("color", "colour"))]
+  expect summary(comparison_of(files))
+    == ["text color>colour {before.count("color")} in 1", "text >{added} 1 in 1 odd"]
+}
+
 test "missing files are one group, and new ones are grouped by their contents" {
   comparison = comparison_of([
     versions("a", "one", none),
