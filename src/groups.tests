@@ -248,3 +248,22 @@ test "lines that come and go are apart from an edit to all the rest" (
   files = compare_all([versions("f", before, after.replace(sweep.removed, sweep.added))])
   expect files.flat_map(file => spelled(file.patch)) == changes
 }
+
+// A renamed row often equals another row, which tempts a diff to pair the wrong ones.
+test "rows that come and go are apart from a rename, however the rest repeat" (
+  rows: List<(Word, Word, Fate)>,
+) {
+  var before = "color color\n", after = "color color\n", odd_rows = List<Text>()
+  for i, (left, right, fate) in rows {
+    (usual, odd) = ("{left.text},{right.text}\n", "{fate}{i}\n")
+    before.add(if fate is :lost { usual + odd } else { usual })
+    after.add(if fate is :gained { usual + odd } else { usual })
+    if fate is :lost { odd_rows.push("{odd}>") }
+    if fate is :gained { odd_rows.push(">{odd}") }
+  }
+
+  files = compare_all([versions("f", before, after.replace("color", "colour"))])
+  changes = spelled(files[0].patch)
+  expect changes.filter(change => change != "color>colour") == odd_rows
+  expect changes.size == before.count("color") + odd_rows.size
+}
