@@ -1,7 +1,7 @@
 // Finds the smallest changes between two texts: first the lines that differ, and then the words.
 import diff
 import ./matching
-import ./patch { Passage, Span }
+import ./patch { Passage, Span, Substitution }
 import ./words
 
 // The one passage that replaces all of a text.
@@ -28,7 +28,12 @@ pub fn changes(before: [u8], after: [u8]) -> List<Passage> {
       matching.ignoring_indents(old_lines, new_lines),
     ),
   )
-  all.found
+
+  // A line in which a word was renamed may have come to equal another line.
+  if not all.changes_a_word_in_two_ways() { return all.found }
+  var rival = Finder { before, after }
+  rival.compare_lines(old_lines, new_lines, matching.ignoring_rename(old_lines, new_lines))
+  if rival.bytes_to_review() < all.bytes_to_review() { rival.found } else { all.found }
 }
 
 // Each line has its ending.
@@ -102,6 +107,31 @@ fn Finder.adds_what_it_removes(self) -> Bool {
 fn tokens_in(text: [u8], span: Span) -> List<[u8]> {
   words.tokens(text[span.start..span.end])
     .map(token => if words.is_blank(token[0]) { token[..1] } else { token })
+}
+
+// Each is listed once, however often it's made.
+fn Finder.substitutions(self) -> List<Substitution> {
+  all = @found.map(passage => Substitution {
+    removed: @before[passage.before.start..passage.before.end],
+    added: @after[passage.after.start..passage.after.end],
+  })
+
+  Set.of(all).keys()
+}
+
+fn Finder.bytes_to_review(self) -> Int {
+  @substitutions().sum(change => change.removed.size + change.added.size)
+}
+
+fn Finder.changes_a_word_in_two_ways(self) -> Bool {
+  var seen = Set<[u8]>()
+  for change in @substitutions() {
+    changed = tokens_of([change.removed, change.added]).filter(token => words.has_word(token))
+    if changed.any(word => seen.has(word)) { return true }
+    seen.extend(changed)
+  }
+
+  false
 }
 
 fn tokens_of(block: [[u8]]) -> List<[u8]> { block.flat_map(line => words.tokens(line)) }

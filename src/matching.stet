@@ -41,9 +41,26 @@ pub fn ignoring_indents(before: [[u8]], after: [[u8]]) -> List<(Size, Size)> {
   matches(before.map(line => line.trim()), after.map(line => line.trim()))
 }
 
-// Pairs the lines that have the same words, apart from those that were edited. A word counts as
-// edited if one version has more of it than the other.
-pub fn ignoring_edits(before: [[u8]], after: [[u8]]) -> List<(Size, Size)> {
+// Pairs the lines that would be the same if the word that has lost the most occurrences were
+// spelled like the one that has gained the most.
+pub fn ignoring_rename(before: [[u8]], after: [[u8]]) -> List<(Size, Size)> {
+  ranked = gains(before, after)
+    .entry_list()
+    .filter(entry => words.has_word(entry.key))
+    .sorted_by(entry => entry.value)
+  [old_word, .., new_word] = ranked else return matches(before, after)
+
+  old_keys = before.map(line => renamed(line, old_word.key, new_word.key))
+  new_keys = after.map(line => renamed(line, old_word.key, new_word.key))
+  matches(old_keys.map(key => key[..]), new_keys.map(key => key[..]))
+}
+
+fn renamed(line: [u8], old_word: [u8], new_word: [u8]) -> List<u8> {
+  concat(words.tokens(line).map(token => if token == old_word { new_word } else { token }))
+}
+
+// How many more times each token occurs afterwards.
+fn gains(before: [[u8]], after: [[u8]]) -> Map<[u8], Int> {
   var gained = Map<[u8], Int>()
   for line in before {
     for token in words.tokens(line) { gained.get_or_insert(token, 0) -= 1 }
@@ -53,6 +70,13 @@ pub fn ignoring_edits(before: [[u8]], after: [[u8]]) -> List<(Size, Size)> {
     for token in words.tokens(line) { gained.get_or_insert(token, 0) += 1 }
   }
 
+  gained
+}
+
+// Pairs the lines that have the same words, apart from those that were edited. A word counts as
+// edited if one version has more of it than the other.
+pub fn ignoring_edits(before: [[u8]], after: [[u8]]) -> List<(Size, Size)> {
+  gained = gains(before, after)
   (old_keys, new_keys) = (unedited_words(before, gained), unedited_words(after, gained))
   matches(old_keys.map(key => key.words[..]), new_keys.map(key => key.words[..]))
     .map(((i, j)) => (old_keys[i].line, new_keys[j].line))
