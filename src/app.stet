@@ -57,11 +57,15 @@ pub fn App.decide(edit self, verdict: Verdict) {
     }
   }
 
-  // Elsewhere, it's the selected member alone.
+  // Elsewhere, it's the selected member alone, which follows its group again once it's cleared.
   claim if old @screen is not :groups {
     every id in 0..comparison.places.size {
       if id == (old self).member() {
-        verdict is :undecided or @review.verdict(id) == verdict
+        if verdict is :undecided {
+          not @review.has_own_verdict(id)
+        } else {
+          @review.has_own_verdict(id) and @review.verdict(id) == verdict
+        }
       } else {
         @review.verdict(id) == earlier.verdict(id)
       }

@@ -62,6 +62,16 @@ pub fn Review.decide(edit self, target: Target, verdict: Verdict) {
       and every id in 0..@of_passage.size { id == chosen or @verdict(id) == (old self).verdict(id) }
   }
 
+  // Only a decision about a member makes it an exception, and only clearing it ends that.
+  claim every id in 0..@of_passage.size {
+    @has_own_verdict(id)
+      == if target == :passage(id) {
+        verdict is not :undecided
+      } else {
+        (old self).has_own_verdict(id)
+      }
+  }
+
   previous = @swap_verdict(target, verdict)
   if previous != verdict { @history.push((target, previous)) }
 }
