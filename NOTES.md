@@ -6,6 +6,7 @@
 - **Does exit code 0 cover a file that matched at the start and is edited during the review?** No. Only the files that differed are kept in memory and read again.
 - **On a disk that can't swap two files, such as NFS, which risk is the lesser?** A file is checked and then replaced, so an edit in the instant between is overwritten, against rule 3. The alternative is to move it aside first, and then a crash could leave it only under a .snapreview- name. A third way is to refuse such disks.
 - **Should a deleted file get its permissions back if the deletion is undone?** It gets the default ones, so a private file becomes readable by others, and a script can no longer be run.
+- **Should a list that can't be printed have its own exit code?** If the disk that it's sent to is full, the program says so and exits with 1, as it does when the list was printed. The alternative is 3.
 - **How alike must two substitutions be?** The same, byte for byte. A line that is added at two depths of indentation makes two groups, since indentation can matter.
 
 ## Rules that must always hold
@@ -20,7 +21,7 @@
 ## Other rules
 - A passage is made of whole words. A number such as 1.2.3 is one word, and an underscore separates words.
 - Neighboring changes, such as the words of a phrase or the lines of a block, are one passage if they usually occur together and neither ever occurs alone.
-- One edit can still make several groups: where it touches another change, where only punctuation parts two of its occurrences, and where the lines that it adds or joins look like their neighbors, as closing tags do.
+- One edit can still make several groups: where it touches another change, where only punctuation parts two of its occurrences, where the lines that it adds or joins look like their neighbors, as closing tags do, and where it renames several words in a table whose rows repeat, and which also gains or loses rows.
 - A long word is quoted from shortly before the place where its two versions differ.
 - A binary file, which is one with a zero byte, is one passage. So is a new or a missing file. All missing files make one group.
 - Groups are listed largest first. One is marked odd if it's at most a tenth the size of the largest, or has one member while the largest has more.
