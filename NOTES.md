@@ -2,12 +2,9 @@
 
 ## Open questions about the spec
 - **What if an actual file changes during the review?** "A file altered since it was shown" is read as the expected file, since that is the one that gets overwritten. The actual output is read once, at the start, and what is written is what was shown. So if the tests are still running, a snapshot whose output comes late can be deleted, with exit code 0. The alternative is to read the actual file again at each write, and refuse it if it differs.
-- **What does a file on one side only mean?** A file that is only in the actual folder is a new snapshot, and accepting it creates it. One that is only in the expected folder has lost its output, and accepting that deletes it. If a test runner writes actual files only for the tests that fail, don't accept that group.
-- **Does exit code 0 cover a file that matched at the start and is edited during the review?** No. Only the files that differed are kept in memory and read again.
 - **On a disk that can't swap two files, such as NFS, which risk is the lesser?** A file is checked and then replaced, so an edit in the instant between is overwritten, against rule 3. The alternative is to move it aside first, and then a crash could leave it only under a .snapreview- name. A third way is to refuse such disks.
 - **Should a deleted file get its permissions back if the deletion is undone?** It gets the default ones, so a private file becomes readable by others, and a script can no longer be run.
 - **Should a list that can't be printed have its own exit code?** If the disk that it's sent to is full, the program says so and exits with 1, as it does when the list was printed. The alternative is 3.
-- **How alike must two substitutions be?** The same, byte for byte. A line that is added at two depths of indentation makes two groups, since indentation can matter.
 
 ## Rules that must always hold
 1. Accepting a group changes only its own passages, even in files that have other differences.
@@ -19,6 +16,9 @@
 7. Exit code 0 means that every expected file which differed now matches the actual output that was read.
 
 ## Other rules
+- A file that is only in the actual folder is a new snapshot, and accepting it creates it. One that is only in the expected folder has lost its output, and accepting that deletes it. If a test runner writes actual files only for the tests that fail, don't accept that group.
+- Exit code 0 doesn't cover a file that matched at the start and was edited later.
+- A group's members make the same substitution byte for byte, indentation included. So a line that is added at two depths makes two groups.
 - A passage is made of whole words. A number such as 1.2.3 is one word, and an underscore separates words.
 - Neighboring changes, such as the words of a phrase or the lines of a block, are one passage if they usually occur together and neither ever occurs alone.
 - One edit can still make several groups: where it touches another change, where only punctuation parts two of its occurrences, where the lines that it adds or joins look like their neighbors, as closing tags do, and where it renames several words in a table whose rows repeat, and which also gains or loses rows.
