@@ -1,9 +1,10 @@
 // These tests run the real main on a simulated machine with a terminal.
+import io
 import sim
 import tasks
 import server/scenarios {
-  main_host, write_file, CommandResult, HostProcess, becomes_true, read_file, run_command,
-  start_command,
+  main_host, write_file, CommandResult, HostProcess, becomes_true, read_file, remove_file,
+  run_command, start_command,
 }
 
 fn with_snapshots(scene: fn()) {
@@ -16,6 +17,20 @@ fn with_snapshots(scene: fn()) {
     ("copy_of_e/b", "color is 5\n".bytes),
   ]
   scenarios.run(main, autostart: false, files: files, scene)
+}
+
+// Plays another program that uses the same disk.
+fn on_machine(work: fn() fails io.Error) {
+  main_host().run_function(() => work() catch e { panic("{e}") })
+}
+
+// The folders e and x hold just these files.
+fn with_files(files: [(Str, Str)], scene: fn()) {
+  scenarios.run(main, autostart: false, () => {
+    on_machine(() => for folder in ["e", "x"] { io.make_folders("./{folder}") })
+    for (path, text) in files { write_file(path, text) }
+    scene()
+  })
 }
 
 // Starts a review whose list goes to a pipe, and waits for its screen.
@@ -279,5 +294,46 @@ test "it says why it can't start" with scenarios {
       result = run_command(arguments)
       expect result.exit_code == 2 and result.stderr.contains(reason)
     }
+  })
+}
+
+test "a snapshot whose output comes late isn't deleted until that has gone again" with scenarios {
+  with_files([("e/late.snap", "one"), ("e/x.snap", "color"), ("x/x.snap", "colour")], () => {
+    process = start_review()
+    write_file("x/late.snap", "one")
+    press(process, "aaw")
+    expect read_file("e/late.snap") == "one" and read_file("e/x.snap") == "colour"
+
+    if each(true, false) {
+      expect finish(process, "qd") == 1 and process.stdout().lines().size == 1
+      expect process.stdout()
+        .starts_with("e/late.snap:1: accepted but not written (actual output has appeared)")
+    } else {
+      remove_file("x/late.snap")
+      expect finish(process, "wq") == 0 and process.stdout() == ""
+      expect read_file("e/late.snap") is none
+    }
+  })
+}
+
+test "a snapshot is deleted if the actual folder is empty, but not if it has gone" with scenarios {
+  with_files([("e/sub/old.snap", "one")], () => {
+    process = start_review()
+    if each(true, false) {
+      expect finish(process, "awq") == 0 and read_file("e/sub/old.snap") is none
+    } else {
+      on_machine(() => io.remove("x"))
+      expect finish(process, "awqd") == 1 and read_file("e/sub/old.snap") == "one"
+      expect process.stdout().contains("accepted but not written (actual output can't be checked)")
+    }
+  })
+}
+
+test "taking back a new file removes it, though its actual output is there" with scenarios {
+  with_files([("x/new.snap", "one")], () => {
+    process = start_review()
+    press(process, "aw")
+    expect read_file("e/new.snap") == "one"
+    expect finish(process, "uwq") == 1 and read_file("e/new.snap") is none
   })
 }
