@@ -1,4 +1,5 @@
 // These tests run the real main on a simulated machine with a terminal.
+import file_details
 import io
 import sim
 import tasks
@@ -335,5 +336,75 @@ test "taking back a new file removes it, though its actual output is there" with
     press(process, "aw")
     expect read_file("e/new.snap") == "one"
     expect finish(process, "uwq") == 1 and read_file("e/new.snap") is none
+  })
+}
+
+// What the actual folder may come to hold for the snapshot d/f, and why its deletion is refused.
+table Later         | refusal: Str? {
+  same_output       | "actual output has appeared"
+  empty_output      | "actual output has appeared"
+  unreadable_output | "actual output has appeared"
+  folder            | "actual output has appeared"
+  pipe              | "actual output has appeared"
+  broken_link       | "actual output has appeared"
+  closed_parent     | "actual output can't be checked"
+  linked_parent     | "actual output can't be checked"
+  no_top            | "actual output can't be checked"
+  file_as_top       | "actual output can't be checked"
+  other_output      | none
+  no_parent         | none
+  file_as_parent    | none
+}
+
+// Makes the folder x afresh, as a test runner may.
+fn Later.make(self) {
+  io.remove_tree("x")
+  io.make_folders("x/d")
+  if self is :linked_parent | :no_parent | :file_as_parent { io.remove("x/d") }
+  if self is :no_top | :file_as_top { io.remove_tree("x") }
+  if self is :same_output | :unreadable_output { io.save("x/d/f", "one") }
+  match self {
+    :empty_output => io.save("x/d/f", "")
+    :unreadable_output => file_details.chmod("x/d/f", 0)
+    :folder => io.make_folders("x/d/f")
+    :pipe => file_details.make_pipe("x/d/f", 0o644)
+    :broken_link => file_details.make_symlink("nowhere", "x/d/f")
+    :closed_parent => file_details.chmod("x/d", 0)
+    :linked_parent => file_details.make_symlink("nowhere", "x/d")
+    :file_as_top => io.save("x", "")
+    :other_output => io.save("x/d/g", "one")
+    :file_as_parent => io.save("x/d", "")
+    :same_output | :no_top | :no_parent => {}
+  }
+}
+
+test "a snapshot is deleted only by a write that finds it still has no output" with scenarios {
+  with_files([("e/d/f", "one"), ("e/g", "1"), ("x/g", "2")], () => {
+    process = start_review()
+    press(process, each("aa", "aawuuwaa"))  // What an earlier write found doesn't count.
+    later = each(Later.all)
+    on_machine(() => later.make())
+    code = finish(process, "wqd")
+
+    expect read_file("e/g") == "2"  // What was shown is written, though that output has gone.
+    if later.refusal is some(reason) {
+      expect code == 1 and read_file("e/d/f") == "one"
+      expect process.stdout().starts_with("e/d/f:1: accepted but not written ({reason})")
+    } else {
+      expect code == 0 and read_file("e/d/f") is none
+    }
+  })
+}
+
+test "a disk that fails at any call never makes late output look absent" with scenarios {
+  with_files([("e/d/f", "one")], () => {
+    process = start_review()
+    write_file("x/d/f", "one")
+    call = each(0..=50)
+    main_host().edit_disk((edit disk) => disk.failing_calls = [call])
+    press(process, "aw")
+    unused = main_host().edit_disk((edit disk) => replace(edit disk.failing_calls, []))
+    if call == 50 { expect not unused.is_empty() }  // So no call was left out.
+    expect finish(process, "qd") == 1 and read_file("e/d/f") == "one"
   })
 }
