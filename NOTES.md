@@ -1,7 +1,6 @@
 # Notes
 
 ## Open questions about the spec
-- **What if an actual file changes during the review?** "A file altered since it was shown" is read as the expected file, since that is the one that gets overwritten. The actual output is read once, at the start, and what is written is what was shown. So if the tests are still running, a snapshot whose output comes late can be deleted, with exit code 0. The alternative is to read the actual file again at each write, and refuse it if it differs.
 - **On a disk that can't swap two files, such as NFS, which risk is the lesser?** A file is checked and then replaced, so an edit in the instant between is overwritten, against rule 3. The alternative is to move it aside first, and then a crash could leave it only under a .snapreview- name. A third way is to refuse such disks.
 - **Should a deleted file get its permissions back if the deletion is undone?** It gets the default ones, so a private file becomes readable by others, and a script can no longer be run.
 - **Should a list that can't be printed have its own exit code?** If the disk that it's sent to is full, the program says so and exits with 1, as it does when the list was printed. The alternative is 3.
@@ -14,9 +13,13 @@
 5. Nothing is written that I didn't accept, and a crash never leaves half a file.
 6. Every difference that wasn't written is on the list to investigate.
 7. Exit code 0 means that every expected file which differed now matches the actual output that was read.
+8. A snapshot is only deleted for having no output if that same write found that it still has none.
 
 ## Other rules
 - A file that is only in the actual folder is a new snapshot, and accepting it creates it. One that is only in the expected folder has lost its output, and accepting that deletes it. If a test runner writes actual files only for the tests that fail, don't accept that group.
+- Such a deletion is refused with "actual output has appeared" if the actual folder now has anything under that name, and with "actual output can't be checked" if that folder has gone or can't be searched, or a link is on the way. A later write looks again. Taking back a file that this review created removes it regardless.
+- On a disk that ignores case, output under another spelling counts too, unless the review shows it as a new file. That's a rename.
+- Apart from that look, the actual output is read once, and what was shown is what's written.
 - Exit code 0 doesn't cover a file that matched at the start and was edited later.
 - A group's members make the same substitution byte for byte, indentation included. So a line that is added at two depths makes two groups.
 - A passage is made of whole words. A number such as 1.2.3 is one word, and an underscore separates words.

@@ -13,6 +13,7 @@ pub type Screen = groups | members | file(whole_file.Page)
 pub data App {
   review: Review,
   expected_folder: Path,
+  actual_folder: Path,
   skipped_count: Size = 0,
   screen: Screen = :groups,
   group_at: Size = 0,   // the selected group's position in the list
@@ -110,7 +111,9 @@ pub fn App.undo(edit self) {
 }
 
 pub fn App.write(edit self) {
-  outcome = keyboard.until_ctrl_c(() => writing.write_accepted(edit @review, @expected_folder))
+  outcome = keyboard.until_ctrl_c(
+    () => writing.write_accepted(edit @review, @expected_folder, @actual_folder)
+  )
   @refused = outcome.refused
   wrote = "Wrote {outcome.written.with_noun("file")}."
   @notice = if @refused.is_empty() {

@@ -101,7 +101,13 @@ fn run(options: Options) -> u8 {
   folders.Scan { differing, equal_count, skipped } =
     read_folders(options.expected.path(), options.actual.path())
   review = Review.new(Comparison.new(changed_files.compare_all(differing)))
-  var app = App { review, expected_folder: options.expected.path(), skipped_count: skipped.size }
+  var app = App {
+    review,
+    expected_folder: options.expected.path(),
+    actual_folder: options.actual.path(),
+    skipped_count: skipped.size,
+  }
+
   files = app.review.comparison.files.size
   ending = if files == 0 { ui.Ending.quit } else { run_on_screen(edit app) }
 

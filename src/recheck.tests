@@ -8,6 +8,7 @@ with Fs, Disk, FileInfo, FileControl = FakeDisk.new()
 // The folder e has a file to edit and one to delete, and lacks a new one.
 fn start() -> Review {
   io.make_folders("e")
+  io.make_folders("a")
   io.save("e/edit", "a")
   io.save("e/gone", "x")
   review_of([
@@ -19,7 +20,7 @@ fn start() -> Review {
 
 fn write_all(edit review: Review) {
   for number in 0..review.comparison.groups.size { review.decide(:group(number), :accepted) }
-  expect writing.write_accepted(edit review, "e").refused.is_empty()
+  expect writing.write_accepted(edit review, "e", "a").refused.is_empty()
 }
 
 fn changed_names(review: Review) -> List<Text> {
@@ -48,6 +49,7 @@ test "a file that was renamed to another case isn't taken for changed" {
   Fs.ignores_case = true
   folder = each("", "sub/")
   io.make_folders("e/sub")
+  Fs.files["a/{folder}name"] = copy "x".bytes
   Fs.files["e/{folder}Name"] = copy "x".bytes
   var review = review_of([versions("{folder}Name", "x", none), versions("{folder}name", none, "x")])
   expect changed_names(review) == []

@@ -15,12 +15,13 @@ type Driver { app: App, session: ui.Session }
 // Puts the expected files in the folder e.
 fn start(files: [Versions]) -> Driver {
   io.make_folders("e")
+  io.make_folders("a")
   for file in files {
     if file.expected is some(contents) { Fs.files["e/{file.name}"] = contents }
   }
 
   Driver {
-    app: App { review: review_of(copy files), expected_folder: "e" },
+    app: App { review: review_of(copy files), expected_folder: "e", actual_folder: "a" },
     session: ui.Session.new((80, 24)),
   }
 }

@@ -2,6 +2,7 @@
 import io
 import tasks
 import ./guarded
+import ./late_output
 import ./review { Review }
 
 pub data Outcome {
@@ -10,7 +11,7 @@ pub data Outcome {
 }
 
 // Each file is written whole or not at all, and one that fails doesn't hold up the others.
-pub fn write_accepted(edit review: Review, expected: Path) -> Outcome {
+pub fn write_accepted(edit review: Review, expected: Path, actual: Path) -> Outcome {
   // No decision changes.
   claim identical(review.comparison, (old review).comparison)
   claim every id in 0..review.comparison.places.size {
@@ -33,8 +34,13 @@ pub fn write_accepted(edit review: Review, expected: Path) -> Outcome {
 
     // After a signal or Ctrl-C, the file that's under way is finished, and no other is begun.
     if is_stopping() { break }
-    as_cleanup(() => write_file(edit review, file, expected)) catch e {
-      outcome.refused[file] = reason(e)
+    as_cleanup(() => write_file(edit review, file, expected, actual)) catch e {
+      outcome.refused[file] = match e {
+        late_output.Refusal(:appeared) => "actual output has appeared"
+        late_output.Refusal(:unchecked) => "actual output can't be checked"
+        io.Error(failure) => reason(failure)
+      }
+
       continue
     }
 
@@ -51,7 +57,7 @@ fn reason(e: io.Error) -> Text {
   if e.reason is :changed { "altered since it was shown" } else { "can't be written: {e.reason}" }
 }
 
-fn write_file(edit review: Review, file: Size, expected: Path) {
+fn write_file(edit review: Review, file: Size, expected: Path, actual: Path) {
   // The file is required to hold what was shown, or what this review last wrote there. What
   // replaces it is the shown text with just the accepted passages applied.
   spec changed = (old review).comparison.files[file]
@@ -59,6 +65,12 @@ fn write_file(edit review: Review, file: Size, expected: Path) {
     name == changed.name
       and seen == changed.contents((old review).written_in(file))
       and wanted == changed.contents((old review).accepted_in(file))
+  }
+
+  // A snapshot is only deleted once this write has found that it still has no output. A file that
+  // this review created needs no such check.
+  claim before guarded.change(_, name, _, wanted) {
+    wanted is not none or changed.kind is :new or late_output.rule_out(actual, name) returned _
   }
 
   // The next write to this file will expect what this one wrote, and the record of each other file
@@ -76,11 +88,17 @@ fn write_file(edit review: Review, file: Size, expected: Path) {
   // A write that fails isn't recorded as done.
   claim if succeeds { guarded.change returned _ } else { identical(review, old review) }
 
+  shown = review.comparison.files[file]
+  contents = review.wanted(file)
+  if shown.kind is :missing and contents is none {
+    late_output.rule_out(actual, shown.name, review.comparison.files)
+  }
+
   guarded.change(
     io.Folder.open_to_edit(expected),
-    review.comparison.files[file].name,
+    shown.name,
     seen: review.last_known(file),
-    wanted: review.wanted(file),
+    wanted: contents,
   )
   review.mark_written(file)
 }

@@ -5,17 +5,21 @@ import ./samples { SampleFile, color_files, review_of, versions, versions_of }
 
 with Fs, Disk, FileInfo, FileControl = FakeDisk.new()
 
-// Puts the expected files in the folder e.
+// Puts the expected files in the folder e, and the actual ones in a.
 fn start(files: [Versions]) -> Review {
   io.make_folders("e")
+  io.make_folders("a")
   for file in files {
     if file.expected is some(contents) { Fs.files["e/{file.name}"] = contents }
+    if file.actual is some(contents) { Fs.files["a/{file.name}"] = contents }
   }
 
   review_of(copy files)
 }
 
 fn on_disk(name: Str) -> List<u8>? { copy try Fs.files.get("e/{name}") }
+
+fn expected_paths() -> List<Text> { Fs.files.keys().filter(path => path.starts_with("e/")) }
 
 fn accept_all(edit review: Review) {
   for number in 0..review.comparison.groups.size { review.decide(:group(number), :accepted) }
@@ -28,15 +32,15 @@ fn every_kind() -> List<Versions> {
 test "a file is written in stages, and a written passage can be taken back" {
   var review = start(color_files())
   review.decide(:group(0), :accepted)
-  expect write_accepted(edit review, "e") == Outcome { written: 2 }
+  expect write_accepted(edit review, "e", "a") == Outcome { written: 2 }
   expect on_disk("sub/b.snap") == "colour is 5\nend colour\n".bytes
 
   review.decide(:group(1), :accepted)
-  expect write_accepted(edit review, "e") == Outcome { written: 1 }
+  expect write_accepted(edit review, "e", "a") == Outcome { written: 1 }
   expect on_disk("sub/b.snap") == "colour is 6\nend colour\n".bytes
 
   review.decide(:group(0), :rejected)
-  expect write_accepted(edit review, "e") == Outcome { written: 2 }
+  expect write_accepted(edit review, "e", "a") == Outcome { written: 2 }
   expect on_disk("sub/b.snap") == "color is 6\nend color\n".bytes
 }
 
@@ -47,7 +51,7 @@ test "a file that was altered is left alone, and the others are written" {
   var review = start(files)
   accept_all(edit review)
   Fs.files["e/{files[altered].name}"] = copy "z".bytes
-  expect write_accepted(edit review, "e")
+  expect write_accepted(edit review, "e", "a")
     == Outcome { written: 2, refused: Map.of_pairs([(altered, "altered since it was shown")]) }
   for i, file in files {
     expect on_disk(file.name) == if i == altered { some(copy "z".bytes) } else { file.actual }
@@ -59,10 +63,10 @@ test "a file that was altered is left alone, and the others are written" {
 test "a file that was altered after a write is left alone by the next" {
   var review = start(color_files())
   review.decide(:group(0), :accepted)
-  _ = write_accepted(edit review, "e")
+  _ = write_accepted(edit review, "e", "a")
   io.save("e/sub/b.snap", "color is 5\nend color\n")  // as a checkout would
   review.decide(:group(1), :accepted)
-  expect write_accepted(edit review, "e").refused.has(1)
+  expect write_accepted(edit review, "e", "a").refused.has(1)
   expect on_disk("sub/b.snap") == "color is 5\nend color\n".bytes
 }
 
@@ -70,7 +74,7 @@ test "a file that was deleted isn't brought back" {
   var review = start(every_kind())
   accept_all(edit review)
   io.remove("e/edit")
-  expect write_accepted(edit review, "e").refused.get(0) == "altered since it was shown"
+  expect write_accepted(edit review, "e", "a").refused.get(0) == "altered since it was shown"
   expect on_disk("edit") is none
 }
 
@@ -79,11 +83,11 @@ test "a write that fails can be tried again, and keeps the file's permissions" {
   file_details.chmod("e/f", 0o750)
   accept_all(edit review)
   Fs.free_bytes = 0
-  expect write_accepted(edit review, "e").refused.get(0) is some(why)
+  expect write_accepted(edit review, "e", "a").refused.get(0) is some(why)
     and why.starts_with("can't be written")
   expect on_disk("f") == "a".bytes
   Fs.free_bytes = 1 << 20
-  expect write_accepted(edit review, "e") == Outcome { written: 1 }
+  expect write_accepted(edit review, "e", "a") == Outcome { written: 1 }
   expect file_details.metadata_of(io.open("e/f")).mode & 0o777 == 0o750
 }
 
@@ -91,8 +95,9 @@ test "a read-only file is refused" {
   var review = start([versions("f", "a", "b")])
   file_details.chmod("e/f", 0o444)
   accept_all(edit review)
-  expect write_accepted(edit review, "e").refused.get(0) == "can't be written: access is denied"
-  expect Fs.files.keys() == ["e/f"] and on_disk("f") == "a".bytes
+  expect write_accepted(edit review, "e", "a").refused.get(0)
+    == "can't be written: access is denied"
+  expect expected_paths() == ["e/f"] and on_disk("f") == "a".bytes
 }
 
 test "a power cut leaves each file old or new" {
@@ -105,11 +110,12 @@ test "a power cut leaves each file old or new" {
     }
   }
 
+  io.make_folders("a")
   var review = review_of(files)
   accept_all(edit review)
   changes = each(0..=30)
   Disk.power_loss_after = changes
-  outcome = write_accepted(edit review, "e")
+  outcome = write_accepted(edit review, "e", "a")
   if changes == 30 { expect outcome.written == 3 }  // So no moment was left out.
 
   Disk.restart(each(0..4))
@@ -128,11 +134,11 @@ test "groups accepted in any order end as the actual files" (
   group_count = review.comparison.groups.size
   for choice in choices.first_items(min(group_count, 4)) {
     review.decide(:group(choice % group_count), :accepted)
-    expect write_accepted(edit review, "e").refused.is_empty()
+    expect write_accepted(edit review, "e", "a").refused.is_empty()
   }
 
   accept_all(edit review)
-  expect write_accepted(edit review, "e").refused.is_empty()
+  expect write_accepted(edit review, "e", "a").refused.is_empty()
   for file in files { expect on_disk(file.name) == file.actual }
 }
 
@@ -140,8 +146,8 @@ test "a snapshot whose name gains a capital is renamed on a disk that ignores ca
   Fs.ignores_case = true
   var review = start([versions("Login", none, "new"), versions("login", "old", none)])
   accept_all(edit review)
-  expect write_accepted(edit review, "e") == Outcome { written: 2 }
-  expect Fs.files.keys() == ["e/Login"]
+  expect write_accepted(edit review, "e", "a") == Outcome { written: 2 }
+  expect expected_paths() == ["e/Login"]
 }
 
 test "any rename is written at once, and so is taking it back" {
@@ -152,10 +158,20 @@ test "any rename is written at once, and so is taking it back" {
   var review = start([versions(from, "old", none), versions(to, none, "new")])
 
   accept_all(edit review)
-  expect write_accepted(edit review, "e") == Outcome { written: 2 }
-  expect Fs.files.keys() == ["e/{to}"] and on_disk(to) == "new".bytes
+  expect write_accepted(edit review, "e", "a") == Outcome { written: 2 }
+  expect expected_paths() == ["e/{to}"] and on_disk(to) == "new".bytes
 
   while review.undo() is not none {}
-  expect write_accepted(edit review, "e") == Outcome { written: 2 }
-  expect Fs.files.keys() == ["e/{from}"] and on_disk(from) == "old".bytes
+  expect write_accepted(edit review, "e", "a") == Outcome { written: 2 }
+  expect expected_paths() == ["e/{from}"] and on_disk(from) == "old".bytes
+}
+
+test "late output isn't taken for a rename, however it's spelled" {
+  Fs.ignores_case = each(true, false)
+  (shown, late) = if Fs.ignores_case { ("other", "Login") } else { ("Login", "login") }
+  var review = start([versions(shown, none, "new"), versions("login", "old", none)])
+  accept_all(edit review)
+  io.save("a/{late}", "old")
+  expect write_accepted(edit review, "e", "a").refused.values() == ["actual output has appeared"]
+  expect on_disk("login") == "old".bytes
 }
