@@ -408,3 +408,25 @@ test "a disk that fails at any call never makes late output look absent" with sc
     expect finish(process, "qd") == 1 and read_file("e/d/f") == "one"
   })
 }
+
+test "an edit survives a write on a disk that can't swap" with scenarios {
+  files: List<(Str, Str)> = if each(true, false) {
+    [("e/x.snap", "color"), ("x/x.snap", "colour")]
+  } else {
+    [("e/x.snap", "color")]
+  }
+
+  with_files(files, () => {
+    main_host().edit_disk((edit disk) => disk.supports_swaps = false)
+    process = start_review()
+    operation = each(1..=60)
+    (_, edited) = sim.pause_at_file_operation(
+      operation,
+      1m,
+      () => finish(process, "awqd"),
+      _ => write_file("e/x.snap", "mine"),
+    )
+    if operation == 60 { expect edited is none }  // So no operation was left out.
+    expect read_file("e/x.snap") == if edited is none { read_file("x/x.snap") } else { "mine" }
+  })
+}
