@@ -1,6 +1,7 @@
 import file_details
-import system { FakeDisk, OpenFile }
+import system { At, FakeDisk, OpenFile }
 import unix { FileControl }
+import ./samples { DiskKind }
 
 with Fs, Disk, FileInfo, FileControl = FakeDisk.new()
 
@@ -25,35 +26,72 @@ fn Job.run(self) {
   )
 }
 
+fn use_disk(kind: DiskKind) {
+  Fs.supports_swaps = kind.swaps
+  Fs.supports_new_renames = kind.renames_new
+  Fs.supports_links = kind.links
+}
+
 fn under_name() -> Text? { Fs.files.get("e/f").map(bytes => bytes.utf8_lossy()) }
 
 fn spares() -> List<Text> {
   Fs.files.filter((name, _) => name.contains(spare_prefix)).map((_, bytes) => bytes.utf8_lossy())
 }
 
-// Saves the next of its edits as e/f just before each step that moves a file. A new file isn't
-// moved into place, so main.tests has its race.
-type Editor { edits: List<Text> }
+// Saves the next of its edits as e/f just before each step that moves a file, once it has let some
+// steps pass.
+type Editor { edits: List<Text>, steps_to_pass: Size = 0 }
 
-fn Editor.save_next(edit self) {
-  if not @edits.is_empty() { Fs.files["e/f"] = @edits.remove(0).into_bytes() }
+port Edits {
+  save_next()
 }
 
-Editor is FileControl {
-  fn swap_in(edit self, a: OpenFile, from: [u8], b: OpenFile, to: [u8]) -> FileControl.swap_in {
-    @save_next()
+Editor is Edits {
+  fn save_next(edit self) {
+    if @steps_to_pass > 0 {
+      @steps_to_pass -= 1
+    } else if not @edits.is_empty() {
+      // As most editors do, it gives the name to a new file. The disk's faults aren't meant for it.
+      faults = replace(edit Disk.failing_calls, [])
+      Fs.files["draft"] = @edits.remove(0).into_bytes()
+      expect Fs.rename(:path("draft"), :path("e/f")) is :done
+      Disk.failing_calls = faults
+    }
+  }
+}
+
+// A disk that gives the editor its turns.
+type SharedDisk { kind: DiskKind }
+
+SharedDisk is Fs {
+  fn rename(self, from: At, to: At) -> Fs.rename {
+    Edits.save_next()
+    Fs.rename(from, to)
+  }
+
+  forward begin, read, write, list, list_with_stat, stat_path, prefetch, mkdir, mkdir_above, remove
+}
+
+SharedDisk is FileControl {
+  fn swap_in(self, a: OpenFile, from: [u8], b: OpenFile, to: [u8]) -> FileControl.swap_in {
+    Edits.save_next()
     FileControl.swap_in(a, from, b, to)
   }
 
   fn rename_new_in(
-    edit self,
+    self,
     a: OpenFile,
     from: [u8],
     b: OpenFile,
     to: [u8],
   ) -> FileControl.rename_new_in {
-    @save_next()
-    FileControl.rename_new_in(a, from, b, to)
+    Edits.save_next()
+    if @kind.renames_new or not @kind.links { return FileControl.rename_new_in(a, from, b, to) }
+
+    // On NFS this is two steps, though the fake disk takes both at once.
+    if FileControl.link_in(a, from, b, to) is :failed(reason) { return :failed(reason) }
+    Edits.save_next()
+    if FileControl.remove_in(a, from) is :failed(reason) { :failed(reason) } else { :done }
   }
 
   forward reopen,
@@ -78,23 +116,38 @@ Editor is FileControl {
     clone_file
 }
 
+fn Job.run_beside(self, edit editor: Editor, kind: DiskKind) {
+  use_disk(kind)
+  with Edits = edit editor {
+    with Fs = SharedDisk { kind }, FileControl = SharedDisk { kind } { @run() }
+  }
+}
+
 test "an edit that comes after the first check is left under its name" {
   job = each(Job.overwrite, :delete)
   job.prepare()
-  with FileControl = Editor { edits: ["mine"] } {
-    expect job.run() fails io.Error { reason: :changed, .. }
-  }
-
+  var editor = Editor { edits: ["mine"] }
+  expect job.run_beside(edit editor, each(DiskKind.all)) fails io.Error { reason: :changed, .. }
   expect under_name() == "mine" and spares() == []
+}
+
+test "an edit keeps its name on any disk, before whichever step of a move it comes" {
+  job = each(Job.all)
+  job.prepare()
+  steps_to_pass = each(0..=4)
+  var editor = Editor { edits: ["mine"], steps_to_pass }
+  job.run_beside(edit editor, each(DiskKind.all)) catch e { expect e.reason is :changed }
+  if steps_to_pass == 4 { expect editor.edits == ["mine"] }  // So no step was left out.
+
+  expect under_name() == if editor.edits.is_empty() { "mine" } else { job.wanted }
+  expect spares() == []
 }
 
 test "of two edits, one of which comes as the other is put back, neither is lost" {
   job = each(Job.overwrite, :delete)
   job.prepare()
-  with FileControl = Editor { edits: ["first", "second"] } {
-    expect job.run() fails io.Error { reason: :changed, .. }
-  }
-
+  var editor = Editor { edits: ["first", "second"] }
+  expect job.run_beside(edit editor, each(DiskKind.all)) fails io.Error { reason: :changed, .. }
   expect (spares() + [try under_name()]).sorted() == ["first", "second"]
 }
 
@@ -104,7 +157,7 @@ test "an edit isn't lost if the disk also fails, at whatever call" {
   call = each(0..=60)
   Disk.failing_calls = [call]
   var editor = Editor { edits: ["mine"] }
-  with FileControl = edit editor { expect job.run() fails io.Error { .. } }
+  expect job.run_beside(edit editor, each(DiskKind.all)) fails io.Error { .. }
   if call == 60 { expect not Disk.failing_calls.is_empty() }  // So no call was left out.
 
   if editor.edits.is_empty() {

@@ -7,6 +7,7 @@ import server/scenarios {
   main_host, write_file, CommandResult, HostProcess, becomes_true, read_file, remove_file,
   run_command, start_command,
 }
+import ./samples { DiskKind }
 
 fn with_snapshots(scene: fn()) {
   files = [
@@ -31,6 +32,14 @@ fn with_files(files: [(Str, Str)], scene: fn()) {
     on_machine(() => for folder in ["e", "x"] { io.make_folders("./{folder}") })
     for (path, text) in files { write_file(path, text) }
     scene()
+  })
+}
+
+fn use_disk(kind: DiskKind) {
+  main_host().edit_disk((edit disk) => {
+    disk.supports_swaps = kind.swaps
+    disk.supports_new_renames = kind.renames_new
+    disk.supports_links = kind.links
   })
 }
 
@@ -84,6 +93,7 @@ test "a signal ends it with nothing written" with scenarios {
 
 test "of two reviews that write one file at once, one wins and the other says so" with scenarios {
   with_snapshots(() => {
+    use_disk(each(DiskKind.local, :nfs))
     (first, second) = (start_review(), start_review())
     operation = each(1..=70)
     (_, paused) = sim.pause_at_file_operation(
@@ -110,6 +120,7 @@ test "an edit survives at whatever moment of a write it comes" with scenarios {
     [("e/.git", "".bytes), ("x/f", "2".bytes)],
   )
   scenarios.run(main, autostart: false, files: files, () => {
+    use_disk(each(DiskKind.all))
     process = start_review()
     operation = each(1..=50)
     (_, edited) = sim.pause_at_file_operation(

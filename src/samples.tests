@@ -66,3 +66,12 @@ pub fn color_files() -> List<Versions> {
     versions("sub/b.snap", "color is 5\nend color\n", "colour is 6\nend colour\n"),
   ]
 }
+
+// What a disk can do in one step.
+pub table DiskKind | swaps: Bool | renames_new: Bool | links: Bool {
+  local            | true        | true              | true
+  no_swaps         | false       | true              | true
+  nfs              | false       | false             | true
+  fat              | false       | true              | false
+  bare             | false       | false             | false
+}
