@@ -1,14 +1,13 @@
 # Notes
 
 ## Open questions about the spec
-- **On a disk that can't swap two files, such as NFS, which risk is the lesser?** A file is checked and then replaced, so an edit in the instant between is overwritten, against rule 3. The alternative is to move it aside first, and then a crash could leave it only under a .snapreview- name. A third way is to refuse such disks.
 - **Should a deleted file get its permissions back if the deletion is undone?** It gets the default ones, so a private file becomes readable by others, and a script can no longer be run.
 - **Should a list that can't be printed have its own exit code?** If the disk that it's sent to is full, the program says so and exits with 1, as it does when the list was printed. The alternative is 3.
 
 ## Rules that must always hold
 1. Accepting a group changes only its own passages, even in files that have other differences.
 2. A file with every change accepted matches the actual output exactly.
-3. A file that was altered since it was shown is never overwritten.
+3. A file that was altered since it was shown is never overwritten or deleted.
 4. Every member of a group makes the substitution that the group shows, and no two groups make the same one.
 5. Nothing is written that I didn't accept, and a crash never leaves half a file.
 6. Every difference that wasn't written is on the list to investigate.
@@ -36,6 +35,7 @@
 - A file that is altered, read-only or open for writing is refused, and the others are still written. An altered file needs a new run.
 - Links, special files, unreadable files and a name that's a file on one side and a folder on the other are listed as not compared, and never written. Anything called .git is ignored, and so is a name that Stet's library gives to an unfinished save, such as .partial-tree-of-site.
 - A write that's killed, meets a disk fault or races with two edits can leave a file whose name begins with .snapreview-. It holds one version of a snapshot, so the next run lists it and doesn't remove it.
+- On a disk that can't swap two files, such as NFS, the old file is moved aside before the new one takes its name. So there alone, the name is empty for an instant, and a crash or a disk fault may leave the snapshot only under a .snapreview- name, whole. An edit that's saved in that instant keeps the name.
 - If the disk fails at the very end of a write, the file may have its new text though it's reported as not written. It then needs a new run.
 - Before the list is printed, each expected file that differed is read again, unless it's still to be written. One that doesn't hold what was shown or last written is listed as changed during the review.
 - The screen gives line numbers as the file was read. The list gives them as the review left it.

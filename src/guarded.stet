@@ -1,8 +1,8 @@
 // Changes a file only if it still holds what the caller saw.
 //
 // A check followed by a save would lose an edit that came between the two. So the old file is moved
-// to a spare name in the same step that replaces it, is checked there, and is put back if it
-// differs.
+// to a spare name, is checked there, and is put back if it differs. If the disk can swap two files,
+// the same step puts the new one in its place.
 import codec
 import io { Folder }
 
@@ -80,9 +80,10 @@ fn create(folder: Folder, name: Str, contents: [u8]) {
 }
 
 fn overwrite(folder: Folder, name: Str, seen: [u8], wanted: [u8]) {
-  // The spare is only removed if it holds the checked old file, or this program's own new text.
+  // A spare is only removed if it holds the checked old file, or this program's own new text.
   claim before Folder.remove(_, removed, _) {
     exchange(spare: removed) returned _
+      or was_moved_aside(name, seen, removed)
       or (exchange failed _ and after exchange failed _ {
         any Folder.read(_, path, _) returned found { path == removed and found == wanted }
       })
@@ -102,28 +103,28 @@ fn overwrite(folder: Folder, name: Str, seen: [u8], wanted: [u8]) {
 }
 
 fn exchange(folder: Folder, name: Str, spare: Str, seen: [u8]) {
-  claim never uses files except [files.read, Folder.swap, Folder.rename]
+  claim never uses files except [files.read, Folder.swap, exchange_in_steps]
 
   // Nothing moves until the file has been found unchanged.
   claim before Folder.swap(_, from, to, _) {
     from == spare and to == name and check(_, name, seen) returned _
   }
 
-  // The old file is replaced outright only on a disk that can't swap.
-  claim before Folder.rename(_, from, to, _, _) {
-    from == spare and to == name and check(_, name, seen) returned _ and Folder.swap returned false
+  // The name is only ever left empty on a disk that can't swap.
+  claim before exchange_in_steps(_, target, from, required) {
+    target == name and from == spare and required == seen and Folder.swap returned false
   }
 
   // On success the new text is in place, and what a swap moved aside was found unchanged there.
   claim if succeeds {
     Folder.swap.calls.size == 1
-      and (Folder.swap returned true or Folder.rename returned _)
+      and (Folder.swap returned true or exchange_in_steps returned _)
       and after Folder.swap(_, _, _, _) returned true { check(_, spare, seen) returned _ }
   }
 
   // Otherwise a swap is followed by just one more, which puts the user's edit back under its name.
   claim if fails and Folder.swap returned true {
-    Folder.swap.calls.size == 2 and Folder.rename never called
+    Folder.swap.calls.size == 2 and exchange_in_steps never called
   }
 
   check(folder, name, seen)
@@ -133,40 +134,78 @@ fn exchange(folder: Folder, name: Str, spare: Str, seen: [u8]) {
       fail e
     }
   } else {
-    folder.rename(spare, name)  // On a disk that can't swap, the first check has to do.
+    exchange_in_steps(folder, name, spare, seen)
   }
 }
 
-fn delete(folder: Folder, name: Str, seen: [u8]) {
-  claim never uses files except [files.read, Folder.rename_new, Folder.remove]
+// For a disk that can't swap. An edit that comes while the name is empty keeps that name.
+fn exchange_in_steps(folder: Folder, name: Str, spare: Str, seen: [u8]) {
+  claim never uses files except [files.read, move_aside, Folder.rename_new, Folder.remove]
+  claim before Folder.remove(_, removed, _) { was_moved_aside(name, seen, removed) }
+  claim if succeeds { Folder.rename_new(_, spare, name) returned _ }
 
-  // A file is only removed if it was found unchanged under its name, and again once moved aside.
-  claim before Folder.rename_new(_, _, _, _, _) { check(_, name, seen) returned _ }
-  claim before Folder.remove(_, removed, _) {
-    Folder.rename_new(_, name, removed) returned _
-      and after Folder.rename_new(_, _, _, _, _) returned _ { check(_, removed, seen) returned _ }
-  }
-
-  claim if succeeds {
-    Folder.rename_new.calls.size == 1 and Folder.remove returned _
-  }
-
-  // One that was moved aside and found altered there is moved back.
-  claim if check failed _ {
-    every Folder.rename_new(_, from, to, _, _) returned _ {
-      from != name or Folder.rename_new(_, to, name) called
+  aside = move_aside(folder, name, seen)
+  folder.rename_new(spare, name) catch e {
+    // Unless an edit has taken its place, the old file goes back. If it can't, it stays aside.
+    if e.reason is :exists {
+      folder.remove(aside)
+    } else {
+      folder.rename_new(aside, name) catch _ {}
     }
-  }
 
-  check(folder, name, seen)
-  spare = spare_beside(name)
-  folder.rename_new(name, spare, durable: false)
-  check(folder, spare, seen) catch e {
-    folder.rename_new(spare, name)
     fail e
   }
 
-  folder.remove(spare)
+  folder.remove(aside, durable: false)
+}
+
+fn delete(folder: Folder, name: Str, seen: [u8]) {
+  claim never uses files except [files.read, move_aside, Folder.remove]
+
+  // A file is only removed if it was found unchanged under its name, and again once moved aside.
+  claim before move_aside(_, _, _) { check(_, name, seen) returned _ }
+  claim before Folder.remove(_, removed, _) { was_moved_aside(name, seen, removed) }
+  claim if succeeds { move_aside.calls.size == 1 and Folder.remove returned _ }
+
+  check(folder, name, seen)
+  folder.remove(move_aside(folder, name, seen))
+}
+
+// Moves a file to a spare name, which it returns. Fails unless it's found unchanged there.
+fn move_aside(folder: Folder, name: Str, seen: [u8]) -> Text {
+  claim never uses files except [files.read, Folder.rename, Folder.rename_new]
+
+  // The one move that could replace a file is to a name that was just made up.
+  claim before Folder.rename(_, from, to, _, _) {
+    from == name and any spare_beside(_) returned spare { to == spare }
+  }
+
+  claim if succeeds {
+    Folder.rename(_, name, result) returned _
+      and Folder.rename_new never called
+      and after Folder.rename(_, _, _, _, _) returned _ { check(_, result, seen) returned _ }
+  }
+
+  // One that was found altered there is moved back.
+  claim if fails {
+    after Folder.rename(_, _, to, _, _) returned _ { Folder.rename_new(_, to, name) called }
+  }
+
+  // On NFS, `rename_new` would link and then remove, and so lose an edit that came in between.
+  aside = spare_beside(name)
+  folder.rename(name, aside, durable: false)
+  check(folder, aside, seen) catch e {
+    folder.rename_new(aside, name)
+    fail e
+  }
+
+  aside
+}
+
+spec fn was_moved_aside(name: Str, seen: [u8], to: Str) -> Bool {
+  any move_aside(_, from, required) returned aside {
+    from == name and required == seen and aside == to
+  }
 }
 
 // The disk would let a read-only file be swapped or removed.

@@ -74,7 +74,7 @@ SharedDisk is Fs {
 
 SharedDisk is FileControl {
   fn swap_in(self, a: OpenFile, from: [u8], b: OpenFile, to: [u8]) -> FileControl.swap_in {
-    Edits.save_next()
+    if @kind.swaps { Edits.save_next() }
     FileControl.swap_in(a, from, b, to)
   }
 
@@ -185,7 +185,7 @@ test "a read-only file is neither replaced nor deleted" {
 
 test "a disk that fails at any call leaves a whole file, and isn't taken for an edit" {
   job = each(Job.all)
-  Fs.supports_swaps = each(true, false)
+  use_disk(each(DiskKind.all))
   job.prepare()
   call = each(0..=60)
   Disk.failing_calls = [call]

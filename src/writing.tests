@@ -1,7 +1,8 @@
 import file_details
 import system { FakeDisk }
 import ./changed_files { Versions }
-import ./samples { SampleFile, color_files, review_of, versions, versions_of }
+import ./folders
+import ./samples { DiskKind, SampleFile, color_files, review_of, versions, versions_of }
 
 with Fs, Disk, FileInfo, FileControl = FakeDisk.new()
 
@@ -101,7 +102,10 @@ test "a read-only file is refused" {
 }
 
 test "a power cut leaves each file old or new" {
-  Fs.supports_swaps = each(true, false)
+  kind = each(DiskKind.all)
+  Fs.supports_swaps = kind.swaps
+  Fs.supports_new_renames = kind.renames_new
+  Fs.supports_links = kind.links
   files = every_kind()
   for file in files {
     if file.expected is some(contents) {
@@ -119,9 +123,13 @@ test "a power cut leaves each file old or new" {
   if changes == 30 { expect outcome.written == 3 }  // So no moment was left out.
 
   Disk.restart(each(0..4))
+  listed = folders.scan("e", "a").skipped.filter(entry => entry.name.starts_with(".snapreview-"))
   for i, file in files {
+    is_aside = not kind.swaps
+      and on_disk(file.name) is none
+      and listed.any(entry => on_disk(entry.name) == file.expected)
     expect on_disk(file.name) == file.actual
-      or (on_disk(file.name) == file.expected and outcome.refused.has(i))
+      or ((on_disk(file.name) == file.expected or is_aside) and outcome.refused.has(i))
   }
 }
 
