@@ -441,3 +441,21 @@ test "an edit survives a write on a disk that can't swap" with scenarios {
     expect read_file("e/x.snap") == if edited is none { read_file("x/x.snap") } else { "mine" }
   })
 }
+
+test "undoing a written deletion restores the permissions" with scenarios {
+  with_files([("e/private.snap", "one"), ("e/run.snap", "two")], () => {
+    modes = [("private.snap", 0o600), ("run.snap", 0o755)]
+    on_machine(() => for (name, mode) in modes { file_details.chmod("e/{name}", mode) })
+    process = start_review()
+    press(process, "aw")
+    expect read_file("e/private.snap") is none and read_file("e/run.snap") is none
+
+    expect finish(process, "uwq") == 1
+    expect read_file("e/private.snap") == "one" and read_file("e/run.snap") == "two"
+    on_machine(
+      () => for (name, mode) in modes {
+        expect file_details.metadata("e/{name}", follow: false)?.mode == mode
+      }
+    )
+  })
+}
