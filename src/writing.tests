@@ -2,6 +2,7 @@ import file_details
 import system { FakeDisk }
 import ./changed_files { Versions }
 import ./folders
+import ./review { Verdict }
 import ./samples { DiskKind, SampleFile, color_files, review_of, versions, versions_of }
 
 with Fs, Disk, FileInfo, FileControl = FakeDisk.new()
@@ -16,6 +17,12 @@ fn start(files: [Versions]) -> Review {
   }
 
   review_of(copy files)
+}
+
+fn use_disk(kind: DiskKind) {
+  Fs.supports_swaps = kind.swaps
+  Fs.supports_new_renames = kind.renames_new
+  Fs.supports_links = kind.links
 }
 
 fn on_disk(name: Str) -> List<u8>? { copy try Fs.files.get("e/{name}") }
@@ -103,9 +110,7 @@ test "a read-only file is refused" {
 
 test "a power cut leaves each file old or new" {
   kind = each(DiskKind.all)
-  Fs.supports_swaps = kind.swaps
-  Fs.supports_new_renames = kind.renames_new
-  Fs.supports_links = kind.links
+  use_disk(kind)
   files = every_kind()
   for file in files {
     if file.expected is some(contents) {
@@ -182,4 +187,63 @@ test "late output isn't taken for a rename, however it's spelled" {
   io.save("a/{late}", "old")
   expect write_accepted(edit review, "e", "a").refused.values() == ["actual output has appeared"]
   expect on_disk("login") == "old".bytes
+}
+
+// The modes of all that's in the folder e, spares too.
+fn modes() -> List<Int> {
+  io.list_names("e").filter_map(name => file_details.metadata("e/{name}", follow: false)?.mode)
+}
+
+test "a file that's taken back has the permissions that it last had, and never more" (
+  first: u16,
+  second: u16,
+  umask: u8,
+  kind: DiskKind,
+) {
+  use_disk(kind)
+  Fs.ignores_modes = true  // Root can delete a file of any mode.
+  Fs.default_umask = umask & 0o77
+  var review = start([versions("f", "secret", each(none, some("other")))])
+  changes = each(0..=30)
+  for mode in [Int(first) & 0o777, Int(second) & 0o777] {
+    file_details.chmod("e/f", mode)
+    Fs.snapshot_at = changes
+    for verdict in [Verdict.accepted, :rejected] {
+      review.decide(:group(0), verdict)
+      expect write_accepted(edit review, "e", "a") == Outcome { written: 1 }
+    }
+
+    expect on_disk("f") == "secret".bytes and modes() == [mode]
+    if Fs.has_snapshot() {
+      expect changes < 30  // So no moment was left out.
+      with Fs, Disk, FileInfo, FileControl = Fs.at_snapshot() {
+        expect modes().all(found => (found | mode) == mode)
+      }
+    }
+  }
+}
+
+test "a deletion that couldn't be taken back at first still gets its permissions" {
+  use_disk(each(DiskKind.all))
+  var review = start([versions("f", "secret", none)])
+  file_details.chmod("e/f", 0o660)
+  accept_all(edit review)
+  _ = write_accepted(edit review, "e", "a")
+  _ = review.undo()
+
+  call = each(0..=40)
+  Disk.failing_calls = [call]
+  _ = write_accepted(edit review, "e", "a")
+  unused = replace(edit Disk.failing_calls, [])
+  if call == 40 { expect not unused.is_empty() }  // So no call was left out.
+
+  _ = write_accepted(edit review, "e", "a")
+  expect on_disk("f") == "secret".bytes and modes() == [0o660]
+}
+
+test "a new snapshot has the usual permissions" {
+  var review = start([versions("f", none, "new")])
+  accept_all(edit review)
+  _ = write_accepted(edit review, "e", "a")
+  expect modes() == [0o644]
 }
