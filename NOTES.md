@@ -1,7 +1,6 @@
 # Notes
 
 ## Open questions about the spec
-- **Should a deleted file get its permissions back if the deletion is undone?** It gets the default ones, so a private file becomes readable by others, and a script can no longer be run.
 - **Should a list that can't be printed have its own exit code?** If the disk that it's sent to is full, the program says so and exits with 1, as it does when the list was printed. The alternative is 3.
 
 ## Rules that must always hold
@@ -13,6 +12,7 @@
 6. Every difference that wasn't written is on the list to investigate.
 7. Exit code 0 means that every expected file which differed now matches the actual output that was read.
 8. A snapshot is only deleted for having no output if that same write found that it still has none.
+9. Taking back a written deletion restores the file's bytes and its permissions.
 
 ## Other rules
 - A file that is only in the actual folder is a new snapshot, and accepting it creates it. One that is only in the expected folder has lost its output, and accepting that deletes it. If a test runner writes actual files only for the tests that fail, don't accept that group.
@@ -30,6 +30,7 @@
 - A group's members are listed with the rarest surroundings first.
 - A member's own verdict, marked with a star, outranks its group's, whichever came first. Clearing it makes it follow the group again.
 - If a written passage is taken back, the next write restores its old text. Folders are never removed.
+- A deleted file comes back with the read, write and execute permissions that it had when it was deleted, whatever the umask, and is never more open than that on the way. Its owner, group and ACL are those of any new file, and it has no set-ID or sticky bit.
 - A write deletes files before it changes or creates any. It replaces a file, so another hard link to it keeps the old text.
 - Decisions aren't kept between runs. After Ctrl-C or a signal, the file that's being written is finished, no other is begun, and the list is still printed. Other keys wait for a write to end.
 - A file that is altered, read-only or open for writing is refused, and the others are still written. An altered file needs a new run.

@@ -4,23 +4,35 @@
 // to a spare name, is checked there, and is put back if it differs. If the disk can swap two files,
 // the same step puts the new one in its place.
 import codec
+import file_details
 import io { Folder }
 
 const spare_prefix = ".snapreview-"
+
+// A file's read, write and execute bits.
+pub type Permissions = Int where 0 <= it <= 0o777
 
 // Whether this is a file that `change` left behind when it was killed.
 pub fn is_spare(own_name: Str) -> Bool { own_name.starts_with(spare_prefix) }
 
 // None stands for no file. Fails with `changed` if the file isn't as it was `seen`.
-pub fn change(folder: Folder, name: Str, seen: [u8]?, wanted: [u8]?) {
+//
+// If it deletes the file, it returns the permissions that it had. If it creates it, it gives it
+// `permissions`, or else the usual ones.
+pub fn change(
+  folder: Folder,
+  name: Str,
+  seen: [u8]?,
+  wanted: [u8]?,
+  permissions: Permissions?,
+) -> Permissions? {
   // An existing file is only replaced or deleted by the two functions that check it first.
   claim never uses files except [
     files.read,
-    Folder.make_folders,
-    Folder.save_new,
     Folder.open_to_write,
     Folder.stage,
     Folder.remove,
+    create,
     exchange,
     delete,
   ]
@@ -35,8 +47,8 @@ pub fn change(folder: Folder, name: Str, seen: [u8]?, wanted: [u8]?) {
   claim before delete(_, _, _) { Folder.open_to_write(_, name) returned _ }
 
   // The only bytes that are written are the wanted ones, and it's those that take the file's place.
-  claim before Folder.save_new(_, path, bytes, _, _) {
-    path == name and wanted == bytes and seen is none
+  claim before create(_, path, bytes, mode) {
+    path == name and wanted == bytes and seen is none and mode == permissions
   }
 
   claim before Folder.stage(_, path, bytes, at, _, _, _) {
@@ -56,7 +68,7 @@ pub fn change(folder: Folder, name: Str, seen: [u8]?, wanted: [u8]?) {
     match (seen, wanted) {
       (some(_), some(_)) => exchange returned _
       (some(_), none) => delete returned _
-      (none, some(_)) => Folder.save_new returned _
+      (none, some(_)) => create returned _
       (none, none) => true
     }
   }
@@ -65,18 +77,62 @@ pub fn change(folder: Folder, name: Str, seen: [u8]?, wanted: [u8]?) {
     (some(before), some(after)) => overwrite(folder, name, before, after)
     (some(before), none) => {
       check_writable(folder, name)
-      delete(folder, name, before)
+      return delete(folder, name, before)
     }
-    (none, some(after)) => create(folder, name, after)
+    (none, some(after)) => create(folder, name, after, permissions)
     (none, none) => {}
   } catch io.Error { reason: :missing | :exists | :link, .. } {
     fail folder.error(name, :changed)
   }
+
+  none
 }
 
-fn create(folder: Folder, name: Str, contents: [u8]) {
+fn create(folder: Folder, name: Str, contents: [u8], permissions: Permissions?) {
+  claim never uses files except [
+    files.read,
+    Folder.make_folders,
+    Folder.create_new,
+    io.File.add,
+    file_details.set_metadata,
+    io.File.close,
+    Folder.rename_new,
+    Folder.remove,
+  ]
+
+  // The file gets its name once it holds just these contents.
+  claim before io.File.add(_, bytes) { bytes == contents }
+  claim before Folder.rename_new(_, from, to, _, _) {
+    to == name
+      and Folder.create_new(_, from) returned _
+      and io.File.add returned _
+      and io.File.add.calls.size == 1
+  }
+
+  claim if succeeds { Folder.rename_new returned _ }
+
+  // It's never more open than its permissions, even at the start.
+  claim before Folder.create_new(_, _, replacing, mode, _) {
+    replacing is none and mode == permissions
+  }
+
   if name.cut_last('/') is (parent, some(_)) { folder.make_folders(parent) }
-  folder.save_new(name, contents)
+  spare = spare_beside(name)
+  file = folder.create_new(spare, replacing: none, mode: permissions)
+  {
+    file.add(contents)
+
+    // The umask may have taken some away. A disk whose modes are fixed may refuse to set them.
+    if permissions is some(mode) and file_details.metadata_of(file).mode != mode {
+      file_details.set_metadata(file, mode: mode)
+    }
+
+    file.close()
+    folder.rename_new(spare, name)
+  } catch e {
+    folder.remove(spare)
+    fail e
+  }
 }
 
 fn overwrite(folder: Folder, name: Str, seen: [u8], wanted: [u8]) {
@@ -144,7 +200,7 @@ fn exchange_in_steps(folder: Folder, name: Str, spare: Str, seen: [u8]) {
   claim before Folder.remove(_, removed, _) { was_moved_aside(name, seen, removed) }
   claim if succeeds { Folder.rename_new(_, spare, name) returned _ }
 
-  aside = move_aside(folder, name, seen)
+  (aside, _) = move_aside(folder, name, seen)
   folder.rename_new(spare, name) catch e {
     // Unless an edit has taken its place, the old file goes back. If it can't, it stays aside.
     if e.reason is :exists {
@@ -159,7 +215,7 @@ fn exchange_in_steps(folder: Folder, name: Str, spare: Str, seen: [u8]) {
   folder.remove(aside, durable: false)
 }
 
-fn delete(folder: Folder, name: Str, seen: [u8]) {
+fn delete(folder: Folder, name: Str, seen: [u8]) -> Permissions {
   claim never uses files except [files.read, move_aside, Folder.remove]
 
   // A file is only removed if it was found unchanged under its name, and again once moved aside.
@@ -168,11 +224,13 @@ fn delete(folder: Folder, name: Str, seen: [u8]) {
   claim if succeeds { move_aside.calls.size == 1 and Folder.remove returned _ }
 
   check(folder, name, seen)
-  folder.remove(move_aside(folder, name, seen))
+  (aside, permissions) = move_aside(folder, name, seen)
+  folder.remove(aside)
+  permissions
 }
 
-// Moves a file to a spare name, which it returns. Fails unless it's found unchanged there.
-fn move_aside(folder: Folder, name: Str, seen: [u8]) -> Text {
+// Returns the file's spare name and its permissions. Fails unless it's found unchanged there.
+fn move_aside(folder: Folder, name: Str, seen: [u8]) -> (Text, Permissions) {
   claim never uses files except [files.read, Folder.rename, Folder.rename_new]
 
   // The one move that could replace a file is to a name that was just made up.
@@ -181,9 +239,9 @@ fn move_aside(folder: Folder, name: Str, seen: [u8]) -> Text {
   }
 
   claim if succeeds {
-    Folder.rename(_, name, result) returned _
+    Folder.rename(_, name, result.0) returned _
       and Folder.rename_new never called
-      and after Folder.rename(_, _, _, _, _) returned _ { check(_, result, seen) returned _ }
+      and after Folder.rename(_, _, _, _, _) returned _ { check(_, result.0, seen) returned _ }
   }
 
   // One that was found altered there is moved back.
@@ -194,17 +252,18 @@ fn move_aside(folder: Folder, name: Str, seen: [u8]) -> Text {
   // On NFS, `rename_new` would link and then remove, and so lose an edit that came in between.
   aside = spare_beside(name)
   folder.rename(name, aside, durable: false)
-  check(folder, aside, seen) catch e {
+  {
+    check(folder, aside, seen)
+    (aside, file_details.metadata_of(folder.open(aside)).mode & 0o777)
+  } catch e {
     folder.rename_new(aside, name)
     fail e
   }
-
-  aside
 }
 
 spec fn was_moved_aside(name: Str, seen: [u8], to: Str) -> Bool {
-  any move_aside(_, from, required) returned aside {
-    from == name and required == seen and aside == to
+  any move_aside(_, from, required) returned moved {
+    from == name and required == seen and moved.0 == to
   }
 }
 

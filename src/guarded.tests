@@ -18,11 +18,12 @@ fn Job.prepare(self) {
 }
 
 fn Job.run(self) {
-  change(
+  _ = change(
     Folder.open_to_edit("e"),
     "f",
     @seen.map(text => text.bytes),
     @wanted.map(text => text.bytes),
+    permissions: none,
   )
 }
 

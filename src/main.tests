@@ -95,14 +95,14 @@ test "of two reviews that write one file at once, one wins and the other says so
   with_snapshots(() => {
     use_disk(each(DiskKind.local, :nfs))
     (first, second) = (start_review(), start_review())
-    operation = each(1..=70)
+    operation = each(1..=80)
     (_, paused) = sim.pause_at_file_operation(
       operation,
       1s,
       () => finish(first, "awqd"),
       _ => second.type_text("jawqd"),
     )
-    if operation == 70 { expect paused is none }  // So no operation was left out.
+    if operation == 80 { expect paused is none }  // So no operation was left out.
     if paused is none { second.type_text("jawqd") }
 
     expect first.wait_for_exit(1m) == 1 and second.wait_for_exit(1m) == 1

@@ -1,5 +1,6 @@
 // What has been decided about each passage, and which decisions are in the expected files so far.
 import ./groups { Comparison, PassageId }
+import ./guarded { Permissions }
 
 pub type Verdict = undecided | accepted | rejected
 
@@ -12,12 +13,16 @@ pub type Review {
   of_passage: List<Verdict>,              // overrides the group's, unless it's undecided
   written: List<Bool>,                    // by passage, whether the expected file has its new text
   history: List<(Target, Verdict)> = [],  // what each decision replaced
+  // By file, the permissions of each one that this review has deleted and not brought back.
+  pub readonly deleted: Map<Size, Permissions> = Map(),
 }
   claim @of_group.size == @comparison.groups.size
   claim @of_passage.size == @comparison.places.size and @written.size == @of_passage.size
   // What was read never changes, and only `mark_written` changes the record of what's on the disk.
   claim every method { identical(@comparison, old @comparison) }
-  claim every method except [mark_written] { @written == old @written }
+  claim every method except [mark_written] {
+    @written == old @written and identical(@deleted, old @deleted)
+  }
 
 pub fn Review.new(take comparison: Comparison) -> Review {
   claim identical(result.comparison, comparison)
@@ -125,18 +130,28 @@ pub fn Review.written_in(self, file: Size) -> [Bool] {
   @written[first..first + @comparison.files[file].patch.passages.size]
 }
 
-// Records that a file now holds its accepted passages, and no others.
-pub fn Review.mark_written(edit self, file: Size) {
+// Records that a file now holds its accepted passages, and no others. If that deleted it, `removed`
+// has the permissions that it had.
+pub fn Review.mark_written(edit self, file: Size, removed: Permissions? = none) {
   claim every id, place in @comparison.places {
     @is_written(id)
       == if place.file == file { @verdict(id) is :accepted } else { (old self).is_written(id) }
   }
 
+  claim every other: Size {
+    @deleted.get(other) == if other == file { removed } else { (old @deleted).get(other) }
+  }
+
   // No decision changes.
-  claim identical(self, Review { ..old self, written: @written })
+  claim identical(self, Review { ..old self, written: @written, deleted: @deleted })
 
   first = @comparison.first_ids[file]
   for index, is_accepted in @accepted_in(file) { @written[first + index] = is_accepted }
+  if removed is some(permissions) {
+    @deleted[file] = permissions
+  } else {
+    _ = @deleted.swap_remove(file)
+  }
 }
 
 // Whether all of a file's passages are accepted and written.

@@ -61,7 +61,7 @@ fn write_file(edit review: Review, file: Size, expected: Path, actual: Path) {
   // The file is required to hold what was shown, or what this review last wrote there. What
   // replaces it is the shown text with just the accepted passages applied.
   spec changed = (old review).comparison.files[file]
-  claim before guarded.change(_, name, seen, wanted) {
+  claim before guarded.change(_, name, seen, wanted, _) {
     name == changed.name
       and seen == changed.contents((old review).written_in(file))
       and wanted == changed.contents((old review).accepted_in(file))
@@ -69,7 +69,7 @@ fn write_file(edit review: Review, file: Size, expected: Path, actual: Path) {
 
   // A snapshot is only deleted once this write has found that it still has no output. A file that
   // this review created needs no such check.
-  claim before guarded.change(_, name, _, wanted) {
+  claim before guarded.change(_, name, _, wanted, _) {
     wanted is not none or changed.kind is :new or late_output.rule_out(actual, name) returned _
   }
 
@@ -85,6 +85,15 @@ fn write_file(edit review: Review, file: Size, expected: Path, actual: Path) {
         and review.needs_writing(other) == (old review).needs_writing(other))
   }
 
+  // The permissions that a deletion finds are the ones that are asked for when it's taken back.
+  claim before guarded.change(_, _, _, _, permissions) {
+    permissions == (old review).deleted.get(file)
+  }
+
+  claim if succeeds {
+    any guarded.change(_, _, _, _, _) returned found { review.deleted.get(file) == found }
+  }
+
   // A write that fails isn't recorded as done.
   claim if succeeds { guarded.change returned _ } else { identical(review, old review) }
 
@@ -94,11 +103,12 @@ fn write_file(edit review: Review, file: Size, expected: Path, actual: Path) {
     late_output.rule_out(actual, shown.name, review.comparison.files)
   }
 
-  guarded.change(
+  removed = guarded.change(
     io.Folder.open_to_edit(expected),
     shown.name,
     seen: review.last_known(file),
     wanted: contents,
+    permissions: review.deleted.get(file),
   )
-  review.mark_written(file)
+  review.mark_written(file, removed)
 }

@@ -194,6 +194,22 @@ fn modes() -> List<Int> {
   io.list_names("e").filter_map(name => file_details.metadata("e/{name}", follow: false)?.mode)
 }
 
+fn write_and_take_back(edit review: Review) {
+  for verdict in [Verdict.accepted, :rejected] {
+    review.decide(:group(0), verdict)
+    expect write_accepted(edit review, "e", "a") == Outcome { written: 1 }
+  }
+}
+
+test "a deletion can be taken back on a disk whose permissions are fixed" {
+  Fs.fixed_mode = 0o755
+  _ = start([])
+  io.save("e/f", "old")
+  var review = review_of([versions("f", "old", none)])
+  write_and_take_back(edit review)
+  expect on_disk("f") == "old".bytes and modes() == [0o755]
+}
+
 test "a file that's taken back has the permissions that it last had, and never more" (
   first: u16,
   second: u16,
@@ -204,21 +220,19 @@ test "a file that's taken back has the permissions that it last had, and never m
   Fs.ignores_modes = true  // Root can delete a file of any mode.
   Fs.default_umask = umask & 0o77
   var review = start([versions("f", "secret", each(none, some("other")))])
-  changes = each(0..=30)
-  for mode in [Int(first) & 0o777, Int(second) & 0o777] {
-    file_details.chmod("e/f", mode)
-    Fs.snapshot_at = changes
-    for verdict in [Verdict.accepted, :rejected] {
-      review.decide(:group(0), verdict)
-      expect write_accepted(edit review, "e", "a") == Outcome { written: 1 }
-    }
+  file_details.chmod("e/f", Int(first) & 0o777)
+  write_and_take_back(edit review)
 
-    expect on_disk("f") == "secret".bytes and modes() == [mode]
-    if Fs.has_snapshot() {
-      expect changes < 30  // So no moment was left out.
-      with Fs, Disk, FileInfo, FileControl = Fs.at_snapshot() {
-        expect modes().all(found => (found | mode) == mode)
-      }
+  mode = Int(second) & 0o777
+  file_details.chmod("e/f", mode)
+  changes = each(0..=30)
+  Fs.snapshot_at = changes
+  write_and_take_back(edit review)
+  expect on_disk("f") == "secret".bytes and modes() == [mode]
+  if Fs.has_snapshot() {
+    expect changes < 30  // So no moment was left out.
+    with Fs, Disk, FileInfo, FileControl = Fs.at_snapshot() {
+      expect modes().all(found => (found | mode) == mode)
     }
   }
 }
