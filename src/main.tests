@@ -459,3 +459,17 @@ test "undoing a written deletion restores the permissions" with scenarios {
     )
   })
 }
+
+test "the name of an unfinished save is listed, and .git isn't" with scenarios {
+  files = [
+    ("e/.partial-tree-of-site", "a"),
+    ("x/.partial-tree-of-site", "b"),
+    ("e/.git/HEAD", "a"),
+    ("x/.git/HEAD", "b"),
+  ]
+  with_files(files, () => {
+    result = run_command("e x")
+    expect result.exit_code == 1
+    expect result.stdout == "e/.partial-tree-of-site: not compared: left by an interrupted write\n"
+  })
+}
