@@ -123,3 +123,31 @@ test "a disk that fails at any call never makes a file look new, missing or unch
   expect found.differing == compared.map(name => versions(name, "1", "2"))
   expect found.equal_count == 0
 }
+
+test "whatever an interrupted write left, on either side, gets one line" {
+  name =
+    each("", "d/") + each(".snapreview-00", ".partial-tree-of-site", ".f.4dd5aa18e606742e.saving~")
+  io.make_folders("e")
+  io.make_folders("a")
+  var is_there = false
+  for side in ["e", "a"] {
+    below = each(none, some(""), some("/inner/f")) else continue
+    put([("{side}/{name}{below}", each("same", side))])
+    top: Path = "./{side}"
+    if each(false, true) { file_details.chmod(try top.inside(name), 0) }
+    is_there = true
+  }
+
+  expect scan("e", "a") == Scan {
+    skipped: if is_there { [Skipped { name, reason: "left by an interrupted write" }] } else { [] },
+  }
+}
+
+test "no name but .git can differ unmentioned" (choices: List<u8>) {
+  parts = [".git", ".partial-tree-of-", ".snapreview-", ".f", ".4dd5aa18e606742e", ".saving~", "x"]
+  name = choices.first_items(3).map(choice => parts[choice % parts.size]).join("")
+  if name.is_empty() { return }
+  put([("e/{name}", "1"), ("a/{name}", "2")])
+  found = scan("e", "a")
+  expect found.differing.size + found.skipped.size == if name == ".git" { 0 } else { 1 }
+}

@@ -261,3 +261,20 @@ test "a new snapshot has the usual permissions" {
   _ = write_accepted(edit review, "e", "a")
   expect modes() == [0o644]
 }
+
+test "what an interrupted save left is untouched when that same file is written" {
+  var review = start([versions("f", none, "new")])
+  changes = each(0..=10)
+  Fs.snapshot_at = changes
+  io.save("e/f", "unfinished")
+  if not Fs.has_snapshot() { return }
+  expect changes < 10  // So no moment was left out.
+
+  with Fs, Disk, FileInfo, FileControl = Fs.at_snapshot() {
+    Fs.kill_process()
+    left = copy Fs.files
+    accept_all(edit review)
+    _ = write_accepted(edit review, "e", "a")
+    expect Fs.files.has("e/f") and left.all((path, bytes) => Fs.files.get(path) == bytes)
+  }
+}
