@@ -34,7 +34,8 @@
 - A write deletes files before it changes or creates any. It replaces a file, so another hard link to it keeps the old text.
 - Decisions aren't kept between runs. After Ctrl-C or a signal, the file that's being written is finished, no other is begun, and the list is still printed. Other keys wait for a write to end.
 - A file that is altered, read-only or open for writing is refused, and the others are still written. An altered file needs a new run.
-- Links, special files, unreadable files and a name that's a file on one side and a folder on the other are listed as not compared, and never written. Anything called .git is ignored, and so is a name that Stet's library gives to an unfinished save, such as .partial-tree-of-site.
+- Links, special files, unreadable files and a name that's a file on one side and a folder on the other are listed as not compared, and never written. Only .git is ignored.
+- A name that begins with .snapreview-, or that Stet's library gives to an unfinished save, such as .partial-tree-of-site, gets one line, "not compared: left by an interrupted write". That's so on either side, even if the two match. Nothing at or below it is written.
 - A write that's killed, meets a disk fault or races with two edits can leave a file whose name begins with .snapreview-. It holds one version of a snapshot, so the next run lists it and doesn't remove it.
 - On a disk that can't swap two files, such as NFS, the old file is moved aside before the new one takes its name. So there alone, the name is empty for an instant, and a crash or a disk fault may leave the snapshot only under a .snapreview- name, whole. An edit that's saved in that instant keeps the name.
 - If the disk fails at the very end of a write, the file may have its new text though it's reported as not written. It then needs a new run.

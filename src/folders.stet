@@ -24,11 +24,8 @@ pub fn scan(expected: Path, actual: Path) -> Scan {
 
     kinds = (in_expected.get(name), in_actual.get(name))
     versions = {
+      if is_leftover(name) { fail NotCompared { reason: "left by an interrupted write" } }
       if unreadable.get(name) is some(reason) { fail NotCompared { reason } }
-      if guarded.is_spare(own_name(name)) {
-        fail NotCompared { reason: "left by an interrupted write" }
-      }
-
       if is_folder(kinds.0, kinds.1) { continue }
       Versions {
         name,
@@ -62,9 +59,12 @@ fn entries(folder: Path, side: Str, edit unreadable: Map<Text, Text>) -> Map<Tex
   Map.of(all.filter(entry => not is_ignored(entry.name)), entry => (entry.name, entry.stat.kind))
 }
 
-// Neither a repository's own files nor what an interrupted save left behind is a snapshot.
-fn is_ignored(name: Str) -> Bool {
-  own_name(name) == ".git" or file_trees.is_unfinished(own_name(name))
+// A repository's own files aren't snapshots.
+fn is_ignored(name: Str) -> Bool { own_name(name) == ".git" }
+
+// Whether it's a name that this program, or Stet's library, uses until a write is finished.
+fn is_leftover(name: Str) -> Bool {
+  guarded.is_spare(own_name(name)) or file_trees.is_unfinished(own_name(name))
 }
 
 fn own_name(name: Str) -> Str {
