@@ -1,7 +1,7 @@
 # Notes
 
 ## Open questions about the spec
-- **Should a list that can't be printed have its own exit code?** If the disk that it's sent to is full, the program says so and exits with 1, as it does when the list was printed. The alternative is 3.
+None.
 
 ## Rules that must always hold
 1. Accepting a group changes only its own passages, even in files that have other differences.
@@ -40,5 +40,6 @@
 - On a disk that can't swap two files, such as NFS, the old file is moved aside before the new one takes its name. So there alone, the name is empty for an instant, and a crash or a disk fault may leave the snapshot only under a .snapreview- name, whole. An edit that's saved in that instant keeps the name.
 - If the disk fails at the very end of a write, the file may have its new text though it's reported as not written. It then needs a new run.
 - Before the list is printed, each expected file that differed is read again, unless it's still to be written. One that doesn't hold what was shown or last written is listed as changed during the review.
+- If any of the list can't be written, the program says so and exits with 3, but Ctrl-C and signals keep their codes. A reader that closes a pipe early ends it quietly, by SIGPIPE (141).
 - The screen gives line numbers as the file was read. The list gives them as the review left it.
 - Neither folder may be inside the other. If no files differ, there is no screen.

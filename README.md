@@ -32,7 +32,7 @@ Press `a`, `r`, `w` and `q`. All three files now say "colour", and tmp/investiga
 | `w` | Write the accepted passages. No file changes until then |
 | `q` | Quit, after asking about decisions that aren't written |
 
-It exits with 0 if nothing is left to investigate, 1 if something is, 2 if it can't start, and 130 after Ctrl-C. NOTES.md has the finer rules.
+It exits with 0 if nothing is left to investigate, 1 if something is, 2 if it can't start, 3 if any of the list can't be written, and 130 after Ctrl-C. NOTES.md has the finer rules.
 
 ## How sure it is
 Each item says what's **proved**, for calls that return, and then where that proof stops.
@@ -45,7 +45,7 @@ Each item says what's **proved**, for calls that return, and then where that pro
 - **Late output.** A snapshot is only deleted for having no output after that same write has opened the actual folder, looked its name up, and found nothing, or a file that it took for a rename to another case. Telling such a rename, and the reasons that the list gives, are only tested.
 - **Permissions.** Those that a deletion reports are kept for that file, and are asked for when it's created again. That they're the ones that it had, that it ends with exactly those, and that it's never more open on the way, is only tested.
 - **Altered files.** That function writes no other bytes. It reads the file and finds it unchanged before it moves it aside, and again before it discards it, on every kind of disk. If that second check fails, it makes the call that puts the file back under its name. These proofs are about which calls are made, and in what order. What the disk then holds is only tested: that a new file never replaces another, that a file which is read-only or open for writing is refused, and that a write survives a power cut, a disk fault, a signal, a second review or an edit at any one of its file operations.
-- **The list.** It's printed with one line for each passage that isn't both accepted and written, and one for each name that wasn't compared. Each line begins with the file's path. How that's spelled, the line number and the rest of the wording are only tested.
+- **The list.** It's printed with one line for each passage that isn't both accepted and written, and one for each name that wasn't compared. Each line begins with the file's path. How that's spelled, the line number and the rest of the wording are only tested. Exit code 1 after a review means that the output was then flushed, with nothing reported lost. That a lost list exits with 3 is only tested.
 - **Exit code 0** after a review means that no name was set aside as not compared, and that each file which differed was read again at the end and held the actual output that was read. That a deleted file is really gone is looked up too, by code that's only tested. Files that matched at the start aren't read again, and nor is the actual output. Anything called .git doesn't count. That a finished review does exit with 0 is only tested.
 
 **Checked on every run:** that the passages found in a file account for all of its differences, or else the program stops before it shows anything. The rule about exit code 0 also rests on a check, which is that last reading.

@@ -27,7 +27,8 @@ claim never uses Review.mark_written except [writing.write_file]
 claim never uses Review.decide except [App.decide]
 
 // Groups the changes between two folders of test snapshots, writes those that you accept into
-// EXPECTED, and prints the rest. Exits with 0 if none is left, and with 1 if some are.
+// EXPECTED, and prints the rest. Exits with 0 if none is left, with 1 if some are, and with 3 if
+// they couldn't all be printed.
 data Options {
   expected: cli.File,  // the folder of saved snapshots
   actual: cli.File,    // the folder of what the tests produced
@@ -91,6 +92,11 @@ fn run(options: Options) -> u8 {
     }
   }
 
+  // Exit code 1 means that the system took all of the list.
+  claim if succeeds and result == 1 {
+    after list_what_is_left(_, _, _, _) returned _ { Stdout.flush returned :done }
+  }
+
   // However the review ends, the list is printed, with all of the names that weren't compared.
   claim if succeeds {
     any read_folders(_, _) returned scan {
@@ -112,6 +118,7 @@ fn run(options: Options) -> u8 {
   ending = if files == 0 { ui.Ending.quit } else { run_on_screen(edit app) }
 
   left = list_what_is_left(app, skipped, options.expected.path(), options.expected.text())
+  is_list_lost = left > 0 and not flush_list()
   updated = List
     .filled_by(files, file => app.review.written_in(file).has(true))
     .count(is_updated => is_updated)
@@ -121,7 +128,7 @@ fn run(options: Options) -> u8 {
   )
 
   match ending {
-    :quit => if left == 0 { 0 } else { 1 }
+    :quit => if left == 0 { 0 } else if is_list_lost { 3 } else { 1 }
     :interrupted => 130  // as a shell reports Ctrl-C
   }
 }
@@ -157,6 +164,15 @@ fn print_list(app: App, skipped: [folders.Skipped], expected_folder: Str) -> Siz
   lines = report.to_investigate(app.review, app.refused, skipped, expected_folder)
   for line in lines { Console.print(line) }
   lines.size
+}
+
+// Returns false, and says why, if any of what was printed couldn't be written.
+fn flush_list() -> Bool {
+  :failed(reason) = Stdout.flush() else return true
+
+  // A reader may close its pipe. That only gets this far while a signal is ending the program.
+  if reason is not :closed { io.print_error("snapreview: can't print the list: {reason}") }
+  false
 }
 
 fn main() -> u8 {

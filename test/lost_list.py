@@ -93,3 +93,5 @@ for count in [1, 3000]:
     os.close(reader)
     expect(list_only(writer), (-signal.SIGPIPE, False))
     expect(list_only(writer, restore_signals=False), (141, False))
+
+expect(review(writer, stop=signal.SIGTERM), (-signal.SIGTERM, False))
