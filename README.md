@@ -50,6 +50,10 @@ Each item says what's **proved**, for calls that return, and then where that pro
 
 **Checked on every run:** that the passages found in a file account for all of its differences, or else the program stops before it shows anything. The rule about exit code 0 also rests on a check, which is that last reading.
 
-**Limits.** On a disk that can't swap two files in one step, such as NFS, a crash or a disk fault may leave a snapshot only under a .snapreview- name, whole, which the next run lists. If the disk has no hard links either, and no rename that refuses to replace a file, as with some shared folders, a name is seen to be free and is then taken, so an edit that's saved between those two steps is lost. Only Linux can tell that a file is open for writing, and only for your own files on a local disk. Elsewhere, a program that keeps a snapshot open through a write goes on writing to the discarded file. If an edit comes in the instant of a write, and a second edit or a disk fault comes as it's being put back, no edit is lost, but one may be left in a file whose name begins with .snapreview-.
+**Limits.**
+- On a disk that can't swap two files in one step, such as NFS, a crash or a disk fault may leave a snapshot only under a .snapreview- name, whole, which the next run lists. The name is empty for an instant there, so a program that appends to it just then starts a new file, which is kept in place of the old one.
+- If the disk has no hard links either, and no rename that refuses to replace a file, as with some shared folders, a name is seen to be free and is then taken, so an edit that's saved between those two steps is lost.
+- Only Linux can tell that a file is open for writing, and only for your own files on a local disk. Elsewhere, a program that keeps a snapshot open through a write goes on writing to the discarded file.
+- If an edit comes in the instant of a write, and a second edit or a disk fault comes as it's being put back, no edit is lost, but one may be left in a file whose name begins with .snapreview-.
 
 On a small Linux machine, 300 snapshots of 200 lines open in 0.05 s and are written in 0.25 s. For 10,000 it's 1 s and 9 s, and during the write only Ctrl-C takes effect. The files that differ are held in memory.

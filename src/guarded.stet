@@ -110,6 +110,7 @@ fn create(folder: Folder, name: Str, contents: [u8], permissions: Permissions?) 
   }
 
   claim if succeeds { Folder.rename_new returned _ }
+  claim before Folder.remove(_, removed, _) { Folder.create_new(_, removed) returned _ }
 
   // It's never more open than its permissions, even at the start.
   claim before Folder.create_new(_, _, replacing, mode, _) {
@@ -198,6 +199,7 @@ fn exchange(folder: Folder, name: Str, spare: Str, seen: [u8]) {
 fn exchange_in_steps(folder: Folder, name: Str, spare: Str, seen: [u8]) {
   claim never uses files except [files.read, move_aside, Folder.rename_new, Folder.remove]
   claim before Folder.remove(_, removed, _) { was_moved_aside(name, seen, removed) }
+  claim before Folder.rename_new(_, _, to, _, _) { to == name }
   claim if succeeds { Folder.rename_new(_, spare, name) returned _ }
 
   (aside, _) = move_aside(folder, name, seen)
@@ -238,6 +240,7 @@ fn move_aside(folder: Folder, name: Str, seen: [u8]) -> (Text, Permissions) {
     from == name and any spare_beside(_) returned spare { to == spare }
   }
 
+  claim before Folder.rename_new(_, _, to, _, _) { to == name }
   claim if succeeds {
     Folder.rename(_, name, result.0) returned _
       and Folder.rename_new never called
