@@ -1,7 +1,7 @@
 # Notes
 
 ## Open questions about the spec
-None.
+- Should a passage that only re-indents several lines be `spacing only`? By the rule for patterns, the words between the indents remain, so it has a pattern such as `like “b↵” → “b↵”`. It's built that way, which folds less.
 
 ## Rules that must always hold
 1. Accepting a group changes only its own passages, even in files that have other differences.
@@ -13,6 +13,9 @@ None.
 7. Exit code 0 means that every expected file which differed now matches the actual output that was read.
 8. A snapshot is only deleted for having no output if that same write found that it still has none.
 9. Taking back a written deletion restores the file's bytes and its permissions.
+10. A family holds every group that has its pattern, and no other.
+11. Deciding a family reaches just its own passages, apart from those with their own verdict or their group's.
+12. Folding and unfolding change no verdict, and either list counts every passage exactly once.
 
 ## Other rules
 - A file that is only in the actual folder is a new snapshot, and accepting it creates it. One that is only in the expected folder has lost its output, and accepting that deletes it. If a test runner writes actual files only for the tests that fail, don't accept that group.
@@ -26,9 +29,21 @@ None.
 - One edit can still make several groups: where it touches another change, where only punctuation parts two of its occurrences, where the lines that it adds or joins look like their neighbors, as closing tags do, and where it renames several words in a table whose rows repeat, and which also gains or loses rows.
 - A long word is quoted from shortly before the place where its two versions differ.
 - A binary file, which is one with a zero byte, is one passage. So is a new or a missing file. All missing files make one group.
-- Groups are listed largest first. One is marked odd if it's at most a tenth the size of the largest, or has one member while the largest has more.
+- A group's pattern comes from its old and new text alone, by the first of these rules that fits. New, missing and binary files have none.
+  1. Both are hexadecimal digits, in either case, with any hyphens at the same places. They're equally long, seven characters or more with the hyphens, and at least one has a letter. The pattern is that length: `hashes of 8 characters`.
+  2. Both are 1 to 18 digits. The pattern is new minus old: `numbers +3`, `numbers -2`, `numbers +0`.
+  3. Each is cut into parts: a run of digits, a run of letters, or any other character. A capital after a small letter begins a new part. The parts that both share are dropped at the start, and then at the end. So are the spaces and tabs that begin what's left, or follow a line break in it. The pattern is what remains: `like “User” → “Account”`, `like add “.00”`, or `spacing only` if nothing does. If each side is then just a run of digits, there is no pattern.
+- In a pattern, digits are 0 to 9, letters and their cases are Unicode's, and a line break is a line feed. A byte that isn't UTF-8 is a part by itself. An empty side isn't a run of digits, so v → v2 is `like add “2”`.
+- Four or more groups with one pattern are a family. Patterns are compared in full, even if the screen cuts them short.
+- The review opens unfolded. `f` works in the top list alone. The selection goes from a group to its family, and from a family to its first group. With no families, `f` only says so.
+- Rows are listed largest first, by passages. Folded rows that tie keep the unfolded order of their first groups, and a family's groups keep that order too.
+- A row is marked odd if it's at most a tenth the size of the largest in the list on show, or has one passage while that has more. Inside a family, that's the family's largest group.
+- A row's examples come from all of its passages, the commonest surroundings first and the rarest second.
+- Accepting or rejecting a family or a group moves on to the next row of the list on show that has something undecided, if there is one.
 - A group's members are listed with the rarest surroundings first.
 - A member's own verdict, marked with a star, outranks its group's, whichever came first. Clearing it makes it follow the group again.
+- A group's own verdict outranks its family's in the same way, and has a star inside the family. A family's verdict holds in the unfolded list too. In either list, clearing a group that already follows a family's verdict only gives a notice.
+- Undoing a family's decision folds the list and selects the family. Undoing any other selects its group or member, inside its family if the list is folded.
 - If a written passage is taken back, the next write restores its old text. Folders are never removed.
 - A deleted file comes back with the read, write and execute permissions that it had when it was deleted, whatever the umask, and is never more open than that on the way. Its owner, group and ACL are those of any new file, and it has no set-ID or sticky bit.
 - A write deletes files before it changes or creates any. It replaces a file, so another hard link to it keeps the old text.
