@@ -3,6 +3,7 @@ import unicode
 import extra/tui
 import ./changed_files { is_binary, line_breaks }
 import ./groups { Change }
+import ./patterns { Pattern }
 
 // Spells out what would be invisible, or would be taken by a terminal as a command.
 pub fn visible(bytes: [u8]) -> Text {
@@ -88,6 +89,15 @@ pub fn describe(change: Change, columns: Size) -> Text {
     :text if change.removed.is_empty() => "add {line_count(change.added)}{added}"
     :text if change.added.is_empty() => "remove {line_count(change.removed)}{removed}"
     :text => "{removed} → {added}"
+  }
+}
+
+pub fn describe_pattern(pattern: Pattern, columns: Size) -> Text {
+  match pattern {
+    :hashes(length) => "hashes of {length} characters"
+    :numbers(step) => if step < 0 { "numbers {step}" } else { "numbers +{step}" }
+    :like(removed, added) => "like " + describe(Change { kind: :text, removed, added }, columns)
+    :spacing => "spacing only"
   }
 }
 
