@@ -247,6 +247,12 @@ pub fn Comparison.change(self, id: PassageId) -> Change { change_at(@files, @pla
 
 pub fn Comparison.file_of(self, id: PassageId) -> read ChangedFile { @files[@places[id].file] }
 
+// The passages of the groups at these positions, as if they were one group with this number.
+pub fn Comparison.merged(self, number: Size, positions: [Size]) -> Group {
+  ids = joined(positions.map(at => copy @groups[at].members))
+  group(@files, @places, number, ids.sorted())
+}
+
 // What the list of groups says about one of them.
 pub data Summary { change: Change, count: Size, file_count: Size, is_odd: Bool }
 

@@ -67,6 +67,35 @@ pub fn color_files() -> List<Versions> {
   ]
 }
 
+// The files 1.snap, 2.snap and so on, from their old and new text. Each gets a last line break.
+pub fn snapshots(texts: [(Text, Text)]) -> List<Versions> {
+  List.filled_by(texts.size, i => versions("{i + 1}.snap", texts[i].0 + "\n", texts[i].1 + "\n"))
+}
+
+// Two families, and one wrong total.
+pub fn chunk_files() -> List<Versions> {
+  snapshots(
+    [1, 2, 3, 4].map(
+      i => (
+        "line {i}0 chunk aaaaaaa{i} total 5",
+        "line {i}3 chunk bbbbbbb{i} total {if i == 4 { 6 } else { 5 }}",
+      )
+    )
+  )
+}
+
+// The first four are a family, and the last is a wrong price.
+pub fn price_files() -> List<Versions> {
+  prices = [(5, 5), (70, 70), (100, 100), (595, 595), (244, 245)]
+  snapshots(prices.map(((before, after)) => ("price: {before}", "price: {after}.00")))
+}
+
+// Each file has one passage, in a group of its own. The first four are a family.
+pub fn user_files() -> List<Versions> {
+  names = ["User", "getUser", "setUserId", "UserList", "Users"]
+  snapshots(names.map(name => ("call {name}", "call {name.replace("User", "Account")}")))
+}
+
 // What a disk can do in one step.
 pub table DiskKind | swaps: Bool | renames_new: Bool | links: Bool {
   local            | true        | true              | true
