@@ -49,12 +49,18 @@ pub fn App.decide(edit self, verdict: Verdict) {
   spec comparison = earlier.comparison
 
   // In the list of groups, that's the passages which make the change on the selected row, apart
-  // from those with a verdict of their own.
+  // from those with a verdict of their own. Clearing gives them their family's verdict.
   claim if old @screen is :groups {
     every id in 0..comparison.places.size {
       is_shown = comparison.change(id) == comparison.summary(old @group_at).change
+      given = if verdict is :undecided {
+        earlier.inherited_by(comparison.group_of[id])
+      } else {
+        verdict
+      }
+
       @review.verdict(id)
-        == if is_shown and not earlier.has_own_verdict(id) { verdict } else { earlier.verdict(id) }
+        == if is_shown and not earlier.has_own_verdict(id) { given } else { earlier.verdict(id) }
     }
   }
 
@@ -97,6 +103,7 @@ pub fn App.undo(edit self) {
   }
 
   number = match target {
+    :family(decided) => @review.comparison.groups[@review.families.all[decided].groups[0]].number
     :group(decided) => decided
     :passage(id) => @review.comparison.group_of[id]
   }

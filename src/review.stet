@@ -1,25 +1,30 @@
 // What has been decided about each passage, and which decisions are in the expected files so far.
+import ./families { Families }
 import ./groups { Comparison, PassageId }
 import ./guarded { Permissions }
 
 pub type Verdict = undecided | accepted | rejected
 
-// A group, by its number, or one of its members.
-pub type Target = group(Size) | passage(PassageId)
+// A family or a group, by its number, or one of a group's members.
+pub type Target = family(Size) | group(Size) | passage(PassageId)
 
 pub type Review {
   pub readonly comparison: Comparison,
-  of_group: List<Verdict>,
+  pub readonly families: Families,
+  of_family: List<Verdict>,
+  of_group: List<Verdict>,                // overrides the family's, unless it's undecided
   of_passage: List<Verdict>,              // overrides the group's, unless it's undecided
   written: List<Bool>,                    // by passage, whether the expected file has its new text
   history: List<(Target, Verdict)> = [],  // what each decision replaced
   // By file, the permissions of each one that this review has deleted and not brought back.
   pub readonly deleted: Map<Size, Permissions> = Map(),
 }
-  claim @of_group.size == @comparison.groups.size
+  claim @of_family.size == @families.all.size and @of_group.size == @comparison.groups.size
   claim @of_passage.size == @comparison.places.size and @written.size == @of_passage.size
   // What was read never changes, and only `mark_written` changes the record of what's on the disk.
-  claim every method { identical(@comparison, old @comparison) }
+  claim every method {
+    identical(@comparison, old @comparison) and identical(@families, old @families)
+  }
   claim every method except [mark_written] {
     @written == old @written and identical(@deleted, old @deleted)
   }
@@ -30,31 +35,60 @@ pub fn Review.new(take comparison: Comparison) -> Review {
     result.verdict(id) is :undecided and not result.is_written(id)
   }
 
+  families = Families.new(comparison)
   Review {
+    of_family: List.filled(families.all.size, Verdict.undecided),
     of_group: List.filled(comparison.groups.size, Verdict.undecided),
     of_passage: List.filled(comparison.places.size, Verdict.undecided),
     written: List.filled(comparison.places.size, false),
     comparison,
+    families,
   }
 }
 
 pub fn Review.verdict(self, id: PassageId) -> Verdict {
-  if @has_own_verdict(id) { @of_passage[id] } else { @of_group[@comparison.group_of[id]] }
+  if @has_own_verdict(id) { @of_passage[id] } else { @group_verdict(@comparison.group_of[id]) }
+}
+
+fn Review.group_verdict(self, number: Size) -> Verdict {
+  if @group_has_own_verdict(number) { @of_group[number] } else { @inherited_by(number) }
+}
+
+// The verdict of the family that this group is in, if it's in one.
+pub fn Review.inherited_by(self, number: Size) -> Verdict {
+  if @families.family_of[number] is some(family) { @of_family[family] } else { :undecided }
+}
+
+pub fn Review.group_has_own_verdict(self, number: Size) -> Bool {
+  @of_group[number] is not :undecided
 }
 
 pub fn Review.has_own_verdict(self, id: PassageId) -> Bool { @of_passage[id] is not :undecided }
 
+// Whether a passage has its own verdict or its group's, and so doesn't follow a family's.
+pub spec fn Review.is_exception(self, id: PassageId) -> Bool {
+  @has_own_verdict(id) or @group_has_own_verdict(@comparison.group_of[id])
+}
+
 pub fn Review.is_written(self, id: PassageId) -> Bool { @written[id] }
 
-// A member that has its own verdict keeps it when its group gets one, in whichever order those were
-// given. To make it follow the group again, set it to undecided.
+// A member's own verdict outranks its group's, and a group's own outranks its family's, in
+// whichever order those were given. To make either follow again, set it to undecided.
 pub fn Review.decide(edit self, target: Target, verdict: Verdict) {
+  // A decision about a family reaches all of its passages but the exceptions, and no other.
+  claim if target is :family(number) {
+    every id, group in @comparison.group_of {
+      is_reached = @families.family_of[group] == number and not (old self).is_exception(id)
+      @verdict(id) == if is_reached { verdict } else { (old self).verdict(id) }
+    }
+  }
+
   // A decision about a group reaches all of its members but the exceptions, and no other passage.
   claim if target is :group(number) {
     every id in 0..@of_passage.size {
       @verdict(id)
         == if @comparison.group_of[id] == number and not (old self).has_own_verdict(id) {
-          verdict
+          if verdict is :undecided { (old self).inherited_by(number) } else { verdict }
         } else {
           (old self).verdict(id)
         }
@@ -74,6 +108,16 @@ pub fn Review.decide(edit self, target: Target, verdict: Verdict) {
         verdict is not :undecided
       } else {
         (old self).has_own_verdict(id)
+      }
+  }
+
+  // The same goes for a group.
+  claim every number in 0..@of_group.size {
+    @group_has_own_verdict(number)
+      == if target == :group(number) {
+        verdict is not :undecided
+      } else {
+        (old self).group_has_own_verdict(number)
       }
   }
 
@@ -100,6 +144,7 @@ pub fn undo_takes_back(review: Review, target: Target, verdict: Verdict) -> Bool
 
 fn Review.swap_verdict(edit self, target: Target, verdict: Verdict) -> Verdict {
   match target {
+    :family(number) => replace(edit @of_family[number], verdict)
     :group(number) => replace(edit @of_group[number], verdict)
     :passage(id) => replace(edit @of_passage[id], verdict)
   }

@@ -1,4 +1,4 @@
-import ./samples { color_files, review_of }
+import ./samples { chunk_files, color_files, review_of, user_files }
 
 fn verdicts(review: Review) -> Text {
   List.filled_by(review.written.size, id => review.verdict(id).name[..1]).join("")
@@ -44,4 +44,33 @@ test "a file needs writing while it differs from the decisions" {
   review.mark_written(1)
   _ = review.undo()
   expect review.files_to_write() == [0, 1] and review.written_in(1) == [true, false, true]
+}
+
+test "a family's verdict reaches its own passages, and one undo takes it back" {
+  var review = review_of(chunk_files())
+  review.decide(:family(0), :accepted)
+  review.decide(:family(1), :rejected)
+  expect verdicts(review) == "ararararu"
+  expect review.undo() == :family(1) and verdicts(review) == "auauauauu"
+}
+
+test "a member outranks its group, and a group its family, whichever came first" {
+  var review = review_of(user_files())
+  var decisions: List<(Target, Verdict)> = [
+    (:passage(1), :accepted),
+    (:group(1), :rejected),
+    (:family(0), :accepted),
+  ]
+  while not decisions.is_empty() {
+    (target, verdict) = decisions.remove(each(0..decisions.size))
+    review.decide(target, verdict)
+  }
+
+  expect verdicts(review) == "aaaau"
+  review.decide(:passage(1), :undecided)
+  expect verdicts(review) == "araau"
+  review.decide(:group(1), :undecided)
+  expect verdicts(review) == "aaaau"
+  review.decide(:family(0), :undecided)
+  expect verdicts(review) == "uuuuu"
 }
