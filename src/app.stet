@@ -1,4 +1,5 @@
 // Where the user is in a review, and what each of her commands does.
+import ./families { Row }
 import ./groups { Group, PassageId }
 import ./keyboard
 import ./review { Review, Verdict }
@@ -16,7 +17,8 @@ pub data App {
   actual_folder: Path,
   skipped_count: Size = 0,
   screen: Screen = :groups,
-  group_at: Size = 0,   // the selected group's position in the list
+  is_folded: Bool = false,
+  group_at: Size = 0,   // in the unfolded list, the selected group, or one of the selected family
   member_at: Size = 0,  // the selected member's position in that group, while it's inspected
   is_asking_to_quit: Bool = false,
   notice: Notice? = none,
@@ -26,6 +28,49 @@ pub data App {
 pub fn App.group(self) -> read Group { @review.comparison.groups[@group_at] }
 
 pub fn App.member(self) -> PassageId { @group().members[@member_at] }
+
+// The family that's selected, or that the selection is inside.
+pub fn App.family(self) -> Size? {
+  if @is_folded { @review.families.family_of[@group().number] } else { none }
+}
+
+// The list on show.
+pub fn App.rows(self) -> List<Row> {
+  if @is_folded { return @review.families.folded }
+  List.filled_by(@review.comparison.groups.size, at => Row.group(at))
+}
+
+pub fn App.row(self) -> Row {
+  if @screen is :groups and @family() is some(number) { :family(number) } else { :group(@group_at) }
+}
+
+pub fn App.row_at(self) -> Size {
+  @rows().find(@row()) else panic("the selected row is listed")
+}
+
+pub fn App.passages(self, row: Row) -> read Group {
+  row.passages(@review.comparison.groups, @review.families.all)
+}
+
+pub fn App.select(edit self, row: Row) {
+  @group_at = match row {
+    :family(number) => @review.families.all[number].groups[0]
+    :group(at) => at
+  }
+}
+
+pub fn App.toggle_folding(edit self) {
+  // No verdict changes, and nor does anything else about the review.
+  claim identical(@review, old @review)
+
+  if @review.families.all.is_empty() {
+    @notice = Notice { text: "There are no families to fold." }
+    return
+  }
+
+  @select(@row())  // A family unfolds at its first group.
+  @is_folded = not @is_folded
+}
 
 // Goes from a group to its members, and from a member to its file.
 pub fn App.inspect(edit self) {
@@ -48,9 +93,18 @@ pub fn App.decide(edit self, verdict: Verdict) {
   spec earlier = old @review
   spec comparison = earlier.comparison
 
-  // In the list of groups, that's the passages which make the change on the selected row, apart
-  // from those with a verdict of their own. Clearing gives them their family's verdict.
-  claim if old @screen is :groups {
+  // On a family's row, that's the passages of its groups, apart from those with their own verdict
+  // or their group's.
+  claim if (old self).row() is :family(number) {
+    every id, group in comparison.group_of {
+      is_reached = earlier.families.family_of[group] == number and not earlier.is_exception(id)
+      @review.verdict(id) == if is_reached { verdict } else { earlier.verdict(id) }
+    }
+  }
+
+  // On a group's row, it's the passages which make the change that's shown, apart from those with
+  // a verdict of their own. Clearing gives them their family's verdict.
+  claim if old @screen is :groups and (old self).row() is :group(_) {
     every id in 0..comparison.places.size {
       is_shown = comparison.change(id) == comparison.summary(old @group_at).change
       given = if verdict is :undecided {
@@ -79,20 +133,23 @@ pub fn App.decide(edit self, verdict: Verdict) {
     }
   }
 
-  if @screen is :groups { return @decide_group(verdict) }
+  if @screen is :groups { return @decide_row(verdict) }
   @review.decide(:passage(@member()), verdict)
   @screen = :members
   if verdict is not :undecided and @member_at + 1 < @group().members.size { @member_at += 1 }
 }
 
-// Afterwards, it moves on to the next group that has something undecided.
-fn App.decide_group(edit self, verdict: Verdict) {
-  @review.decide(:group(@group().number), verdict)
-  if verdict is :undecided { return }
-  later = @review.comparison.groups[@group_at..]
-  if later.find_where(group => @review.tally(group.members).undecided > 0) is some(offset) {
-    @group_at += offset
+// Afterwards, it moves on to the next row that has something undecided.
+fn App.decide_row(edit self, verdict: Verdict) {
+  match @row() {
+    :family(number) => @review.decide(:family(number), verdict)
+    :group(_) => @review.decide(:group(@group().number), verdict)
   }
+
+  if verdict is :undecided { return }
+  rows = @rows()
+  next = rows[@row_at()..].first_where(row => @review.tally(@passages(row).members).undecided > 0)
+  if next is some(row) { @select(row) }
 }
 
 // Takes back the latest decision, and selects what it was about.
@@ -103,7 +160,10 @@ pub fn App.undo(edit self) {
   }
 
   number = match target {
-    :family(decided) => @review.comparison.groups[@review.families.all[decided].groups[0]].number
+    :family(decided) => {
+      (@screen, @is_folded) = (:groups, true)
+      return @select(:family(decided))
+    }
     :group(decided) => decided
     :passage(id) => @review.comparison.group_of[id]
   }

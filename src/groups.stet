@@ -70,7 +70,7 @@ spec fn is_numbering(files: [ChangedFile], places: [Place], first_ids: [PassageI
     }
 }
 
-// A group is odd if the largest has at least this many times as many members.
+// A row is odd if the largest has at least this many times as many passages.
 const odd_ratio = 10
 
 // How much of the line on each side of a passage counts as its surroundings.
@@ -254,7 +254,7 @@ pub fn Comparison.merged(self, number: Size, positions: [Size]) -> Group {
 }
 
 // What the list of groups says about one of them.
-pub data Summary { change: Change, count: Size, file_count: Size, is_odd: Bool }
+pub data Summary { change: Change, count: Size, file_count: Size }
 
 // Takes a position in the list, which isn't the group's number.
 pub fn Comparison.summary(self, at: Size) -> Summary {
@@ -272,12 +272,11 @@ pub fn Comparison.summary(self, at: Size) -> Summary {
     change: @change(listed.members[0]),
     count: listed.members.size,
     file_count: listed.file_count,
-    is_odd: @is_odd(listed),
   }
 }
 
-// Whether a group is so rare, beside the largest, that it probably has another cause.
-fn Comparison.is_odd(self, group: Group) -> Bool {
-  largest = @groups[0].members.size
-  (group.members.size == 1 and largest > 1) or group.members.size * odd_ratio <= largest
+// Whether it's so rare, beside the largest in its list, that it probably has another cause.
+pub fn Group.is_odd(self, largest: Group) -> Bool {
+  (@members.size == 1 and largest.members.size > 1)
+    or @members.size * odd_ratio <= largest.members.size
 }

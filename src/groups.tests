@@ -8,7 +8,7 @@ fn summary(comparison: Comparison) -> List<Text> {
   List.filled_by(comparison.groups.size, at => {
     found = comparison.summary(at)
     change = found.change
-    odd = if found.is_odd { " odd" } else { "" }
+    odd = if comparison.groups[at].is_odd(comparison.groups[0]) { " odd" } else { "" }
     "{change.kind} {change.removed.utf8_lossy()}>{change.added.utf8_lossy()}"
       + " {found.count} in {found.file_count}{odd}"
   })

@@ -7,7 +7,8 @@ import server/scenarios {
   main_host, write_file, CommandResult, HostProcess, becomes_true, read_file, remove_file,
   run_command, start_command,
 }
-import ./samples { DiskKind }
+import ./changed_files { Versions }
+import ./samples { DiskKind, chunk_files, price_files }
 
 fn with_snapshots(scene: fn()) {
   files = [
@@ -471,5 +472,58 @@ test "the name of an unfinished save is listed, and .git isn't" with scenarios {
     result = run_command("e x")
     expect result.exit_code == 1
     expect result.stdout == "e/.partial-tree-of-site: not compared: left by an interrupted write\n"
+  })
+}
+
+fn with_versions(files: [Versions], scene: fn()) {
+  with_files([], () => {
+    for file in files {
+      if file.expected is some(contents) { write_file("e/{file.name}", contents) }
+      if file.actual is some(contents) { write_file("x/{file.name}", contents) }
+    }
+
+    scene()
+  })
+}
+
+test "accepting two families leaves the one real regression" with scenarios {
+  with_versions(chunk_files(), () => {
+    process = start_review()
+    expect finish(process, "faawq") == 1
+    expect process.stdout() == "e/4.snap:1: undecided: “5” → “6”\n"
+  })
+}
+
+test "a wrong price isn't accepted with those that only gained decimals" with scenarios {
+  with_versions(price_files(), () => {
+    process = start_review()
+    expect finish(process, "farwq") == 1
+    for i in 1..=4 { expect read_file("e/{i}.snap") == read_file("x/{i}.snap") }
+    expect process.stdout() == "e/5.snap:1: rejected: “244” → “245.00”\n"
+  })
+}
+
+test "one undo and a write restore all of a family's files" with scenarios {
+  with_versions(price_files(), () => {
+    process = start_review()
+    expect finish(process, "fawfuwq") == 1
+    for file in price_files() {
+      expect scenarios.read_file_bytes("e/{file.name}") == file.expected
+    }
+
+    expect process.stdout().lines().size == 5 and process.stdout().count(": undecided: ") == 5
+  })
+}
+
+test "an altered file is left alone, and the rest of its family is written" with scenarios {
+  with_versions(price_files(), () => {
+    process = start_review()
+    write_file("e/2.snap", "mine")
+    expect finish(process, "fawqd") == 1 and read_file("e/2.snap") == "mine"
+    for i in [1, 3, 4] { expect read_file("e/{i}.snap") == read_file("x/{i}.snap") }
+    expect process.stdout().lines() == [
+      "e/2.snap:1: accepted but not written (altered since it was shown): “70” → “70.00”",
+      "e/5.snap:1: undecided: “244” → “245.00”",
+    ]
   })
 }

@@ -3,6 +3,7 @@ import extra/term_ui as ui
 import extra/tui { Frame, Run, Style }
 import ./app { App }
 import ./excerpt { Room, Row }
+import ./families
 import ./groups { Comparison, Group, PassageId }
 import ./review { Tally }
 import ./styles { bad, good, muted, strong, unusual }
@@ -32,6 +33,8 @@ pub fn show(edit app: App) {
   if ui.is_pressed(:char('c'), help: "clear") { app.decide(:undecided) }
   if app.screen is not :file(_) and ui.is_pressed(:enter, help: "inspect") { app.inspect() }
   if app.screen is not :groups and ui.is_pressed(:escape, help: "back") { app.go_back() }
+  fold_help = if app.is_folded { "unfold" } else { "fold" }
+  if app.screen is :groups and ui.is_pressed(:char('f'), help: fold_help) { app.toggle_folding() }
   if ui.is_pressed(:char('u'), help: "undo") { app.undo() }
   if ui.is_pressed(:char('w'), help: "write") { app.write() }
   if ui.is_pressed(:char('q'), help: "quit") {
@@ -70,18 +73,22 @@ fn picker(name: Str, count: Size, selected: Size, item: fn(Size)) -> Size {
 }
 
 fn groups_screen(edit app: App, columns: Size, rows: Size) {
-  groups = app.review.comparison.groups[..]
-  var selected = app.group_at
-  ui.panel(
-    "Group {selected + 1} of {groups.size.with_commas()}",
-    height: list_height(groups.size, rows),
-    () => {
-      selected = picker("groups", groups.size, selected, i => group_row(app, i, columns))
-    },
-  )
+  listed = app.rows()
+  var selected = app.row_at()
+  position = "{selected + 1} of {listed.size.with_commas()}"
+  (name, title) = if app.is_folded {
+    ("folded", "Row {position}, with families folded")
+  } else {
+    ("groups", "Group {position}")
+  }
 
-  app.group_at = selected
-  examples_panel(app.review.comparison, app.group())
+  largest = app.passages(listed[0])
+  ui.panel(title, height: list_height(listed.size, rows), () => {
+    selected = picker(name, listed.size, selected, i => list_row(app, listed[i], largest, columns))
+  })
+
+  app.select(listed[selected])
+  examples_panel(app.review.comparison, app.passages(app.row()))
 }
 
 // A list and its border take up to half of the rows.
@@ -138,18 +145,34 @@ fn passage_rows(comparison: Comparison, id: PassageId, room: Room) -> List<Row> 
   rows
 }
 
-fn group_row(app: App, at: Size, columns: Size) {
-  comparison = app.review.comparison
-  count_width = comparison.groups[0].members.size.with_commas().size
-  summary = comparison.summary(at)
+fn list_row(app: App, row: families.Row, largest: Group, columns: Size) {
+  passages = app.passages(row)
+  count_width = largest.members.size.with_commas().size
   ui.row(gap: 1, () => {
-    verdict_label(app.review.tally(comparison.groups[at].members))
-    ui.label("{summary.count.with_commas().pad_start(count_width)}×", style: Style { bold: true })
+    verdict_label(app.review.tally(passages.members))
+    ui.label("{passages.members.size.with_commas().pad_start(count_width)}×", style: strong)
 
-    ui.label(wording.describe(summary.change, max(columns / 2 - 20, 10)), width: :fill)
-    if summary.is_odd { ui.label("odd", style: unusual) }
-    ui.label(summary.file_count.with_noun("file"), align: :right, width: :fixed(count_width + 6))
+    ui.label(row_wording(app, row, columns), width: :fill)
+    if passages.is_odd(largest) { ui.label("odd", style: unusual) }
+    if row is :family(number) {
+      ui.label(app.review.families.all[number].groups.size.with_noun("group"))
+    }
+
+    ui.label(passages.file_count.with_noun("file"), align: :right, width: :fixed(count_width + 6))
   })
+}
+
+fn row_wording(app: App, row: families.Row, columns: Size) -> Text {
+  match row {
+    :group(at) =>
+      wording.describe(app.review.comparison.summary(at).change, max(columns / 2 - 20, 10))
+    :family(number) => {
+      // Two quotations have to leave room for the count of groups.
+      pattern = app.review.families.all[number].pattern
+      has_two = pattern is :like(removed, added) and not removed.is_empty() and not added.is_empty()
+      wording.describe_pattern(pattern, max(columns / 2 - if has_two { 28 } else { 20 }, 10))
+    }
+  }
 }
 
 fn verdict_label(tally: Tally) {
@@ -168,7 +191,7 @@ fn members_screen(edit app: App, columns: Size, rows: Size) {
   comparison = app.review.comparison
   members = app.group().members[..]
   var selected = app.member_at
-  change = wording.describe(comparison.summary(app.group_at).change, max(columns / 2 - 20, 10))
+  change = row_wording(app, app.row(), columns)
   title = "Member {selected + 1} of {members.size.with_commas()}: {change}"
   ui.panel(title, height: list_height(members.size, rows), () => {
     selected = picker("members", members.size, selected, i => member_row(app, members[i], columns))

@@ -4,7 +4,9 @@ import system { FakeDisk }
 import extra/tui
 import ./changed_files { Versions }
 import ./onlooker { Onlooker, Snapshot }
-import ./samples { SampleFile, color_files, review_of, versions, versions_of }
+import ./samples {
+  SampleFile, chunk_files, color_files, price_files, review_of, versions, versions_of,
+}
 
 with Fs, Disk, FileInfo, FileControl = FakeDisk.new()
 
@@ -226,4 +228,62 @@ test "a file opens at its passage, however its lines wrap" (
   var driver = start([versions("f", "{lead} 5\n{rest}", "{lead} 6\n{rest}")])
   driver.session.resize((30 + columns / 2, 8 + rows / 6))
   expect driver.press("\r\r").contains("[-5")
+}
+
+// The highlighted row, without the panel's borders.
+fn Driver.selected(edit self) -> Text {
+  ui.highlighted_text(@frame()).lines()[0].words().list().join(" ")
+}
+
+test "f folds each family into one row, and unfolds them again" {
+  var driver = start(chunk_files())
+  unfolded = driver.press("")
+  expect unfolded.contains("Group 1 of 9") and unfolded.contains("f fold")
+  screen = driver.press("f")
+  expect screen.contains("Row 1 of 3") and screen.contains("f unfold") and screen.contains("q quit")
+  expect screen.lines()[2].contains("· 4× numbers +3 4 groups 4 files")
+  expect screen.lines()[3].contains("· 4× hashes of 8 characters 4 groups 4 files")
+  expect screen.lines()[4].contains("· 1× “5” → “6” odd 1 file")
+  expect screen.contains("+ line 13 chunk") and screen.contains("+ line 43 chunk")
+  expect driver.press("f") == unfolded
+}
+
+test "the selection goes from a group to its family, and from there to its first group" {
+  var driver = start(chunk_files())
+  expect driver.press("jjjf").contains("Row 2 of 3")
+  expect driver.press("f").contains("Group 2 of 9")
+  expect driver.press("\x1b[Ff").contains("Row 3 of 3")
+  expect driver.press("f").contains("Group 9 of 9")
+  expect driver.press("f\x1b[A").contains("Row 2 of 3")
+}
+
+test "with no families, f only says so" {
+  reviews: List<List<(Text, Text)>> = [
+    [("2026", "2027"), ("2026", "2027"), ("9", "10"), ("5", "6")],
+    [("1.2.3", "1.2.4"), ("2.0.3", "2.0.4"), ("9.3", "9.4"), ("v3", "v4")],
+    [("aaaaaa", "ffffff"), ("bbbbbb", "ffffff"), ("cccccc", "ffffff"), ("dddddd", "ffffff")],
+  ]
+  var driver = start(samples.snapshots(each(reviews)))
+  before = driver.press("j")
+  expect driver.press("f").contains("There are no families")
+  expect driver.press("x") == before  // Any key takes the notice away.
+}
+
+test "a decision on a family moves on to the next row that has something undecided" {
+  var driver = start(chunk_files())
+  expect driver.press("fjr").contains("Row 3 of 3")
+  screen = driver.press("kka")
+  expect screen.contains("Row 3 of 3") and screen.contains("4 accepted 4 rejected 1 undecided")
+  expect driver.press("kc").contains("Row 2 of 3")
+  unfolded = driver.press("f")
+  expect unfolded.count("✓ accepted 1×") == 4 and unfolded.count("· 1×") == 5
+}
+
+test "undoing a family's decision folds the list and selects the family" {
+  var driver = start(price_files())
+  original = copy Fs.files
+  expect driver.press("fawf").contains("Group 5 of 5") and Fs.files != original
+  expect driver.press("u").contains("Row 1 of 2")
+  expect driver.selected() == "· 4× like add “.00” 4 groups 4 files"
+  expect driver.press("w").contains("“244” → “245.00” odd") and Fs.files == original
 }
