@@ -8,7 +8,8 @@ import ./writing
 
 pub data Notice { text: Text, is_warning: Bool = false }
 
-pub type Screen = groups | members | file(whole_file.Page)
+// `groups` is the top list, folded or not, and `family` lists the groups of one family.
+pub type Screen = groups | family | members | file(whole_file.Page)
 
 // The review has at least one group.
 pub data App {
@@ -36,6 +37,10 @@ pub fn App.family(self) -> Size? {
 
 // The list on show.
 pub fn App.rows(self) -> List<Row> {
+  if @screen is :family and @family() is some(number) {
+    return @review.families.all[number].groups.map(at => Row.group(at))
+  }
+
   if @is_folded { return @review.families.folded }
   List.filled_by(@review.comparison.groups.size, at => Row.group(at))
 }
@@ -72,9 +77,12 @@ pub fn App.toggle_folding(edit self) {
   @is_folded = not @is_folded
 }
 
-// Goes from a group to its members, and from a member to its file.
+// Goes from a family to its groups, from a group to its members, and from a member to its file.
 pub fn App.inspect(edit self) {
-  if @screen is :groups {
+  if @row() is :family(_) {
+    @select(@row())
+    @screen = :family
+  } else if @screen is :groups | :family {
     (@screen, @member_at) = (:members, 0)
   } else {
     place = @review.comparison.places[@member()]
@@ -83,13 +91,22 @@ pub fn App.inspect(edit self) {
 }
 
 pub fn App.go_back(edit self) {
-  @screen = if @screen is :file(_) { :members } else { :groups }
+  @screen = match @screen {
+    :file(_) => :members
+    :members => @screen_of_group()
+    :family | :groups => :groups
+  }
+}
+
+// The screen on which the selected group has a row.
+fn App.screen_of_group(self) -> Screen {
+  if @family() is none { :groups } else { :family }
 }
 
 // Decides what's selected.
 pub fn App.decide(edit self, verdict: Verdict) {
   require @group_at < @review.comparison.groups.size
-  require @screen is :groups or @member_at < @group().members.size
+  require @screen is :groups | :family or @member_at < @group().members.size
   spec earlier = old @review
   spec comparison = earlier.comparison
 
@@ -104,7 +121,7 @@ pub fn App.decide(edit self, verdict: Verdict) {
 
   // On a group's row, it's the passages which make the change that's shown, apart from those with
   // a verdict of their own. Clearing gives them their family's verdict.
-  claim if old @screen is :groups and (old self).row() is :group(_) {
+  claim if old @screen is :groups | :family and (old self).row() is :group(_) {
     every id in 0..comparison.places.size {
       is_shown = comparison.change(id) == comparison.summary(old @group_at).change
       given = if verdict is :undecided {
@@ -119,7 +136,7 @@ pub fn App.decide(edit self, verdict: Verdict) {
   }
 
   // Elsewhere, it's the selected member alone, which follows its group again once it's cleared.
-  claim if old @screen is not :groups {
+  claim if old @screen is :members | :file(_) {
     every id in 0..comparison.places.size {
       if id == (old self).member() {
         if verdict is :undecided {
@@ -133,7 +150,7 @@ pub fn App.decide(edit self, verdict: Verdict) {
     }
   }
 
-  if @screen is :groups { return @decide_row(verdict) }
+  if @screen is :groups | :family { return @decide_row(verdict) }
   @review.decide(:passage(@member()), verdict)
   @screen = :members
   if verdict is not :undecided and @member_at + 1 < @group().members.size { @member_at += 1 }
@@ -143,13 +160,23 @@ pub fn App.decide(edit self, verdict: Verdict) {
 fn App.decide_row(edit self, verdict: Verdict) {
   match @row() {
     :family(number) => @review.decide(:family(number), verdict)
-    :group(_) => @review.decide(:group(@group().number), verdict)
+    :group(_) => @decide_group(@group().number, verdict)
   }
 
   if verdict is :undecided { return }
   rows = @rows()
   next = rows[@row_at()..].first_where(row => @review.tally(@passages(row).members).undecided > 0)
   if next is some(row) { @select(row) }
+}
+
+fn App.decide_group(edit self, number: Size, verdict: Verdict) {
+  follows_family =
+    not @review.group_has_own_verdict(number) and @review.inherited_by(number) is not :undecided
+  if verdict is :undecided and follows_family {
+    @notice = Notice { text: "This group already follows its family's verdict." }
+  }
+
+  @review.decide(:group(number), verdict)
 }
 
 // Takes back the latest decision, and selects what it was about.
@@ -170,7 +197,7 @@ pub fn App.undo(edit self) {
 
   @group_at = @review.comparison.groups.find_where(group => group.number == number)
     else panic("every group is listed")
-  @screen = :groups
+  @screen = @screen_of_group()
   if target is :passage(id) {
     @screen = :members
     @member_at = @group().members.find(id) else panic("a passage is a member of its group")

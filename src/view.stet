@@ -19,7 +19,7 @@ pub fn show(edit app: App) {
 
   header(app)
   ui.with_size((columns, rows) => match app.screen {
-    :groups => groups_screen(edit app, columns, rows)
+    :groups | :family => groups_screen(edit app, columns, rows)
     :members => members_screen(edit app, columns, rows)
     :file(page) => file_screen(location(app.review.comparison, app.member()), page)
   })
@@ -76,7 +76,9 @@ fn groups_screen(edit app: App, columns: Size, rows: Size) {
   listed = app.rows()
   var selected = app.row_at()
   position = "{selected + 1} of {listed.size.with_commas()}"
-  (name, title) = if app.is_folded {
+  (name, title) = if app.screen is :family and app.family() is some(number) {
+    ("family", "Group {position}: {row_wording(app, :family(number), columns)}")
+  } else if app.is_folded {
     ("folded", "Row {position}, with families folded")
   } else {
     ("groups", "Group {position}")
@@ -145,11 +147,16 @@ fn passage_rows(comparison: Comparison, id: PassageId, room: Room) -> List<Row> 
   rows
 }
 
+// Inside a family, a star marks a group that has a verdict of its own.
 fn list_row(app: App, row: families.Row, largest: Group, columns: Size) {
   passages = app.passages(row)
   count_width = largest.members.size.with_commas().size
   ui.row(gap: 1, () => {
     verdict_label(app.review.tally(passages.members))
+    if app.screen is :family {
+      ui.label(if app.review.group_has_own_verdict(passages.number) { "*" } else { " " })
+    }
+
     ui.label("{passages.members.size.with_commas().pad_start(count_width)}×", style: strong)
 
     ui.label(row_wording(app, row, columns), width: :fill)

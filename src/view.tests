@@ -5,7 +5,7 @@ import extra/tui
 import ./changed_files { Versions }
 import ./onlooker { Onlooker, Snapshot }
 import ./samples {
-  SampleFile, chunk_files, color_files, price_files, review_of, versions, versions_of,
+  SampleFile, chunk_files, color_files, price_files, review_of, user_files, versions, versions_of,
 }
 
 with Fs, Disk, FileInfo, FileControl = FakeDisk.new()
@@ -286,4 +286,90 @@ test "undoing a family's decision folds the list and selects the family" {
   expect driver.press("u").contains("Row 1 of 2")
   expect driver.selected() == "· 4× like add “.00” 4 groups 4 files"
   expect driver.press("w").contains("“244” → “245.00” odd") and Fs.files == original
+}
+
+test "Enter goes from a family down to a file, and Esc goes back one step" {
+  var driver = start(user_files())
+  screen = driver.press("jjf\r")
+  expect screen.contains("Group 1 of 4: like “User” → “Account”") and not screen.contains("fold")
+  for i, name in ["User", "getUser", "setUserId", "UserList"] {
+    expect screen.lines()[i + 2].contains("· 1× “{name}”")
+  }
+
+  expect driver.press("f") == screen
+  expect driver.press("j\r").contains("Member 1 of 1: “getUser” → “getAccount”")
+  expect driver.press("\r").contains("call [-getUser-]")
+  for title in ["Member 1 of 1", "Group 2 of 4", "Row 1 of 2"] {
+    expect driver.press(escape).contains(title)
+  }
+
+  expect driver.press("f").contains("Group 1 of 5")
+  expect driver.press("fj\r").contains("Member 1 of 1: “Users”")
+  expect driver.press(escape).contains("Row 2 of 2")
+}
+
+test "a row is odd beside the largest in the list on show" {
+  var driver = start(price_files())
+  expect not driver.press("").contains("odd")
+  expect driver.press("f").count("odd") == 1
+  expect not driver.press("\r").contains("odd")
+
+  driver = start(price_files() + [versions("6.snap", "price: 70\n", "price: 70.00\n")])
+  expect driver.press("f\r").count("odd") == 3
+  expect driver.selected() == "· 2× “70” → “70.00” 2 files"
+}
+
+test "a group or a member that's rejected stays out of its family until it's cleared" {
+  var driver = start(user_files())
+  is_member = each(false, true)
+  (down, up) = if is_member { ("\r", escape) } else { ("", "") }
+  steps: List<Text> = if each(true, false) {
+    ["j{down}r", up, "\x1b[Hfak"]
+  } else {
+    ["fakfj{down}r", up, "\x1b[Hf"]
+  }
+
+  for keys in steps { _ = driver.press(keys) }
+  expect driver.selected().starts_with("± mixed 4× like “User” → “Account”")
+  inside = driver.press("\r")
+  expect inside.contains("✗ rejected {if is_member { "" } else { "* " }}1× “getUser”")
+  expect inside.count("✓ accepted 1×") == 3
+  _ = driver.press(escape)
+  expect driver.press("f").count("✓ accepted 1×") == 3
+
+  expect driver.press("w").contains("Wrote 3 files.") and renamed_files() == [1, 3, 4]
+  expect driver.press("j{down}cw").contains("Wrote 1 file.") and renamed_files() == [1, 2, 3, 4]
+}
+
+fn renamed_files() -> List<Int> {
+  [1, 2, 3, 4, 5].filter(i => Fs.files["e/{i}.snap"].contains("Account"))
+}
+
+test "inside a family, a decision moves on among its groups alone" {
+  var driver = start(chunk_files())
+  expect driver.press("f\ra").contains("Group 2 of 4: numbers +3")
+  expect driver.press("aaaa").contains("Group 4 of 4: numbers +3")
+}
+
+test "clearing a group that already follows its family's verdict says so" {
+  var driver = start(user_files())
+  expect not driver.press("c").contains("follows")
+  screen = driver.press("fak{each("\r", "f")}c")
+  expect screen.contains("already follows its family's verdict") and screen.contains("4 accepted")
+  cleared = driver.press("r\x1b[Hc")
+  expect not cleared.contains("follows") and cleared.contains("4 accepted")
+}
+
+test "undo selects a group or a member, inside its family if the list is folded" {
+  var driver = start(user_files())
+  expect driver.press("jrfu").contains("Group 2 of 4: like")
+  _ = driver.press("r")
+  _ = driver.press(escape)
+  expect driver.press("fu").contains("Group 2 of 5")
+
+  _ = driver.press("\rr")
+  _ = driver.press(escape)
+  expect driver.press("fjrk\ru").contains("Row 2 of 2")
+  expect driver.press("u").contains("Member 1 of 1: “getUser”")
+  expect driver.press(escape).contains("Group 2 of 4: like")
 }
