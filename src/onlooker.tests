@@ -5,11 +5,14 @@ import extra/term_ui as ui
 import extra/tui { Frame }
 import ./changed_files { Versions }
 
-pub table Edit | before: Str | after: Str {
-  rename       | "color"     | "colour"
-  misspell     | "color"     | "colur"
-  recount      | "5"         | "6"
-  reverse      | "6"         | "5"
+pub table Edit | before: Str | after: Str | pattern: Str {
+  rename       | "color"     | "colour"   | "like “color” → “colour”"
+  misspell     | "color"     | "colur"    | "like “color” → “colur”"
+  recount      | "5"         | "6"        | "numbers +1"
+  reverse      | "6"         | "5"        | "numbers -1"
+  carry        | "9"         | "10"       | "numbers +1"
+  next_line    | "41"        | "42"       | "numbers +1"
+  next_year    | "2026"      | "2027"     | "numbers +1"
 }
 
 // An edited file has a line for each edit.
@@ -17,10 +20,14 @@ pub type Snapshot = edited(List<Edit>) | new | missing
 
 type Mark = undecided | accepted | rejected
 
-// One change, with the words that the screen should use for it and for its place.
-type Spot { wording: Text, location: Text }
+// One change, with the words that the screen should use for it, its pattern and its place.
+type Spot { wording: Text, pattern: Text?, location: Text }
 
-type Marks { by_wording: Map<Text, Mark> = Map(), by_location: Map<Text, Mark> = Map() }
+type Marks {
+  by_pattern: Map<Text, Mark> = Map(),
+  by_wording: Map<Text, Mark> = Map(),
+  by_location: Map<Text, Mark> = Map(),
+}
 
 pub type Onlooker {
   snapshots: List<Snapshot>,
@@ -78,14 +85,20 @@ fn Onlooker.spots(self) -> List<Spot> {
       :edited(edits) => edits.map(one => "“{one.before}” → “{one.after}”")
     }
 
-    for i, wording in wordings { spots.push(Spot { wording, location: "f{file}:{i + 1}" }) }
+    for i, wording in wordings {
+      pattern: Text? = if snapshot is :edited(edits) { edits[i].pattern } else { none }
+      spots.push(Spot { wording, pattern, location: "f{file}:{i + 1}" })
+    }
   }
 
   spots
 }
 
 fn Onlooker.mark(self, spot: Spot) -> Mark {
-  @marks.by_location.get(spot.location) else @marks.by_wording.get(spot.wording) else :undecided
+  if @marks.by_location.get(spot.location) is some(mark) { return mark }
+  if @marks.by_wording.get(spot.wording) is some(mark) { return mark }
+  pattern = spot.pattern else return :undecided
+  @marks.by_pattern.get(pattern) else :undecided
 }
 
 // What the top of the screen should say.
@@ -121,13 +134,14 @@ pub fn Onlooker.watch(edit self, frame: Frame, event: tui.Event) {
 
 fn Onlooker.decide(edit self, frame: Frame, mark: Mark) {
   title = frame.text().lines()[1]
-  is_group = title.contains("Group ")
+  is_group = title.contains("Group ") or title.contains("Row ")
   selected = if is_group or title.contains("Member ") {
     copy ui.highlighted_text(frame).lines()[0]
   } else {
     copy title  // A whole file is open at one of its passages.
   }
 
+  if selected.contains(" groups ") { return @decide_family(selected, mark) }
   spots =
     @spots().filter(spot => selected.contains(if is_group { spot.wording } else { spot.location }))
   expect if is_group { selected.contains(" {spots.size}× ") } else { spots.size == 1 }
@@ -136,5 +150,26 @@ fn Onlooker.decide(edit self, frame: Frame, mark: Mark) {
   edit chosen = if is_group { marks.by_wording } else { marks.by_location }
   key = if is_group { spots[0].wording } else { spots[0].location }
   if mark is :undecided { _ = chosen.swap_remove(key) } else { chosen[key] = mark }
+  @remember(marks)
+}
+
+fn Onlooker.decide_family(edit self, row: Str, mark: Mark) {
+  spots = @spots().filter(spot => spot.pattern is some(words) and row.contains(words))
+  group_count = Set.of(spots.map(spot => copy spot.wording)).size
+  expect group_count >= 4 and row.contains(" {group_count} groups ")
+  expect row.contains(" {spots.size}× ")
+
+  var marks = copy @marks
+  key = spots[0].pattern else panic("it was chosen by its pattern")
+  if mark is :undecided {
+    _ = marks.by_pattern.swap_remove(key)
+  } else {
+    marks.by_pattern[key] = mark
+  }
+
+  @remember(marks)
+}
+
+fn Onlooker.remember(edit self, take marks: Marks) {
   if marks != @marks { @earlier_marks.push(replace(edit @marks, marks)) }
 }

@@ -97,7 +97,8 @@ test "after any keys on a screen of any size, a write follows the recorded verdi
   columns: u8,
   rows: u8,
 ) {
-  var driver = start(color_files() + versions_of(samples.first_items(4)))
+  family = if each(false, true) { user_files() } else { [] }
+  var driver = start(color_files() + family + versions_of(samples.first_items(4)))
   driver.session.resize((columns / 2, rows / 6))
   _ = driver.press("")
   for choice in choices.first_items(30) {
@@ -120,6 +121,7 @@ table Shortcut | key: tui.Key {
   accept       | :char('a')
   reject       | :char('r')
   clear        | :char('c')
+  fold         | :char('f')
   undo         | :char('u')
   write        | :char('w')
   next         | :char('j')
@@ -134,7 +136,24 @@ test "keys decide what's selected on the screen, and the files show just that" (
   snapshots: List<Snapshot>,
   steps: List<Step>,
 ) {
-  var onlooker = Onlooker.new(snapshots.first_items(4))
+  check_with_onlooker(snapshots.first_items(4), steps)
+}
+
+test "that holds in a review with a family, folded or not" (
+  snapshots: List<Snapshot>,
+  steps: List<Step>,
+) {
+  family: List<Snapshot> = [:edited([:carry, :next_line, :next_year, :recount])]
+  openings: List<List<Step>> = [
+    [],
+    [:press(:fold)],
+    [:press(:fold), :press(:accept), :press(:up), :press(:inspect)],
+  ]
+  check_with_onlooker(family + copy snapshots.first_items(3), each(openings) + steps)
+}
+
+fn check_with_onlooker(snapshots: [Snapshot], steps: [Step]) {
+  var onlooker = Onlooker.new(snapshots)
   var driver = start(onlooker.versions())
   driver.session.resize((100, each(10, 24)))  // In ten rows, the lists scroll.
   for step in steps.first_items(40) {
