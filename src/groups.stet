@@ -249,8 +249,21 @@ pub fn Comparison.file_of(self, id: PassageId) -> read ChangedFile { @files[@pla
 
 // The passages of the groups at these positions, as if they were one group with this number.
 pub fn Comparison.merged(self, number: Size, positions: [Size]) -> Group {
+  claim @is_merger(result, positions)
+
   ids = joined(positions.map(at => copy @groups[at].members))
   group(@files, @places, number, ids.sorted())
+}
+
+// Whether a group has just the passages of those at these positions.
+pub spec fn Comparison.is_merger(self, whole: Group, positions: [Size]) -> Bool {
+  (every at in positions {
+    at < @groups.size and every id in @groups[at].members { whole.members.has(id) }
+  })
+    and (every id in whole.members {
+      any at in positions { @groups[at].members.has(id) }
+    })
+    and whole.members.size == positions.sum(at => @groups[at].members.size)
 }
 
 // What the list of groups says about one of them.

@@ -20,6 +20,7 @@ pub type Review {
   pub readonly deleted: Map<Size, Permissions> = Map(),
 }
   claim @of_family.size == @families.all.size and @of_group.size == @comparison.groups.size
+  claim @families.family_of.size == @of_group.size
   claim @of_passage.size == @comparison.places.size and @written.size == @of_passage.size
   // What was read never changes, and only `mark_written` changes the record of what's on the disk.
   claim every method {
@@ -31,6 +32,7 @@ pub type Review {
 
 pub fn Review.new(take comparison: Comparison) -> Review {
   claim identical(result.comparison, comparison)
+  claim identical(result.families, Families.new(comparison))
   claim every id in 0..comparison.places.size {
     result.verdict(id) is :undecided and not result.is_written(id)
   }
@@ -47,6 +49,9 @@ pub fn Review.new(take comparison: Comparison) -> Review {
 }
 
 pub fn Review.verdict(self, id: PassageId) -> Verdict {
+  require id < @comparison.places.size
+  claim never panics
+
   if @has_own_verdict(id) { @of_passage[id] } else { @group_verdict(@comparison.group_of[id]) }
 }
 
