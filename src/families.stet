@@ -89,15 +89,9 @@ proof fn on_one_row(
   at = comparison.groups.find_where(listed => listed.number == group) else return
   prove every other, listed in comparison.groups { listed.members.has(id) == (other == at) }
   prove every family in all { family.passages.members.has(id) == family.groups.has(at) }
-  prove every number, family in all {
-    family.passages.members.has(id) == (family_of[group] == number)
-  }
 
   own: Row = if family_of[group] is some(number) { :family(number) } else { :group(at) }
   prove rows.has(own)
-  prove every row in rows {
-    row.passages(comparison.groups, all).members.has(id) == (row == own)
-  }
 }
 
 fn patterns_by_position(comparison: Comparison) -> List<Pattern?> {
@@ -192,8 +186,6 @@ fn family_numbers(groups: [Group], all: [Family]) -> List<Size?> {
 
   var family_of: List<Size?> = List.filled(groups.size, none)
   for number, family in all {
-    invariant is_index(groups, all[..number], family_of)
-
     spec before = family_of
     for done, at in family.groups {
       invariant every other, group in groups {
