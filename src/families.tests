@@ -38,6 +38,16 @@ test "a line that's added at several depths is a family" {
     == ["like add “hidden↵”: 4 in 4", "add “  hidden ↵”: 1 in 1"]
 }
 
+test "new ids with hyphens are a family" {
+  ids = [1, 2, 3, 4].map(
+    i => (
+      "id {i}23e4567-e89b-12d3-a456-426614174000 ends",
+      "id {i}50e8400-e29b-41d4-a716-446655440000 ends",
+    )
+  )
+  expect folded(snapshots(ids)) == ["hashes of 36 characters: 4 in 4"]
+}
+
 test "a family's examples go by the surroundings of all its passages" {
   lines = [("rare", 1), ("some", 1), ("some", 1), ("most", 2), ("most", 3), ("most", 4)]
   files = snapshots(lines.map(((word, number)) => ("{word} {number}", "{word} 1{number}")))
