@@ -41,11 +41,24 @@ test "a line that's added at several depths is a family" {
 test "new ids with hyphens are a family" {
   ids = [1, 2, 3, 4].map(
     i => (
+      "id {i}23e4567-e89{i}-12d{i}-a45{i}-42661417400{i} ends",
+      "id {i}50e8400-e29{i}-41d{i}-a71{i}-44665544000{i} ends",
+    )
+  )
+  expect folded(snapshots(ids)) == ["hashes of 36 characters: 4 in 4"]
+}
+
+test "the part of an id that changes alike in every file is still a group of its own" {
+  ids = [1, 2, 3, 4].map(
+    i => (
       "id {i}23e4567-e89b-12d3-a456-426614174000 ends",
       "id {i}50e8400-e29b-41d4-a716-446655440000 ends",
     )
   )
-  expect folded(snapshots(ids)) == ["hashes of 36 characters: 4 in 4"]
+  expect folded(snapshots(ids)) == [
+    "“e89b-12d3-a456-426614174000” → “e29b-41d4-a716-446655440000”: 4 in 4",
+    "hashes of 8 characters: 4 in 4",
+  ]
 }
 
 test "a family's examples go by the surroundings of all its passages" {

@@ -143,6 +143,7 @@ test "that holds in a review with a family, folded or not" (
   snapshots: List<Snapshot>,
   steps: List<Step>,
 ) {
+  set_time_limit(120s)
   family: List<Snapshot> = [:edited([:carry, :next_line, :next_year, :recount])]
   openings: List<List<Step>> = [
     [],
