@@ -1,7 +1,7 @@
 # Notes
 
 ## Open questions about the spec
-- Should a passage that only re-indents several lines be `spacing only`? By the rule for patterns, the words between the indents remain, so it has a pattern such as `like “b↵” → “b↵”`. It's built that way, which folds less.
+- With `--failures-only`, has a snapshot passed if it has no output but can't be read? It's a plain file that's only in the expected folder, and also a name that can't be compared. It's listed as not compared, as it is without the option.
 
 ## Rules that must always hold
 1. Accepting a group changes only its own passages, even in files that have other differences.
@@ -16,12 +16,18 @@
 10. A family holds every group that has its pattern, and no other.
 11. Deciding a family reaches just its own passages, apart from those with their own verdict or their group's.
 12. Folding and unfolding change no verdict, and either list counts every passage exactly once.
+13. With `--failures-only`, no snapshot that was there at the start is ever deleted.
+14. A file that has a passage on the list keeps its actual output.
+15. Without `--failures-only`, nothing in the actual folder changes.
 
 ## Other rules
-- A file that is only in the actual folder is a new snapshot, and accepting it creates it. One that is only in the expected folder has lost its output, and accepting that deletes it. If a test runner writes actual files only for the tests that fail, don't accept that group.
+- A file that is only in the actual folder is a new snapshot, and accepting it creates it. One that is only in the expected folder has lost its output, and accepting that deletes it. With `--failures-only` it has passed instead.
 - Such a deletion is refused with "actual output has appeared" if the actual folder now has anything under that name, and with "actual output can't be checked" if that folder has gone or can't be searched, or a link is on the way. A later write looks again. Taking back a file that this review created removes it regardless.
-- On a disk that ignores case, output under another spelling counts too, unless the review shows it as a new file. That's a rename.
-- Apart from that look, the actual output is read once, and what was shown is what's written.
+- On a disk that ignores case, output under another spelling counts too, unless the review shows it as a new file. That's a rename. With `--failures-only` the old spelling stays, so the new file is refused there.
+- What was shown is what's written, even if the actual output has changed since.
+- Approved output is only removed if it's still what was shown, and its snapshot still holds the same. Otherwise it's listed as not removed, with "altered since it was shown" or "its snapshot has changed". So is output that's read-only or open for writing, or whose folder has come to overlap the expected one. Output that has already gone gets no line.
+- A "not removed" line counts as a difference in the closing count.
+- If Ctrl-C or a signal comes after `q`, the removal that's under way is finished, the rest are listed as "not removed: interrupted", and the exit code is that of Ctrl-C or the signal.
 - Exit code 0 doesn't cover a file that matched at the start and was edited later.
 - A group's members make the same substitution byte for byte, indentation included. So a line that is added at two depths makes two groups.
 - A passage is made of whole words. A number such as 1.2.3 is one word, and an underscore separates words.
@@ -51,7 +57,7 @@
 - A file that is altered, read-only or open for writing is refused, and the others are still written. An altered file needs a new run.
 - Links, special files, unreadable files and a name that's a file on one side and a folder on the other are listed as not compared, and never written. Only .git is ignored.
 - A name that begins with .snapreview-, or that Stet's library gives to an unfinished save, such as .partial-tree-of-site, gets one line, "not compared: left by an interrupted write". That's so on either side, even if the two match. Nothing at or below it is written.
-- A write that's killed, meets a disk fault or races with two edits can leave a file whose name begins with .snapreview-. It holds one version of a snapshot, so the next run lists it and doesn't remove it.
+- A write or a removal that's killed, meets a disk fault or races with two edits can leave a file whose name begins with .snapreview-. It holds one version of a snapshot, so the next run lists it and doesn't remove it.
 - On a disk that can't swap two files, such as NFS, the old file is moved aside before the new one takes its name. So there alone, the name is empty for an instant, and a crash or a disk fault may leave the snapshot only under a .snapreview- name, whole. An edit that's saved in that instant keeps the name.
 - If the disk fails at the very end of a write, the file may have its new text though it's reported as not written. It then needs a new run.
 - Before the list is printed, each expected file that differed is read again, unless it's still to be written. One that doesn't hold what was shown or last written is listed as changed during the review.
