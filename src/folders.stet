@@ -10,8 +10,9 @@ pub data Skipped { name: Text, reason: Text }
 
 pub data Scan { differing: List<Versions> = [], equal_count: Size = 0, skipped: List<Skipped> = [] }
 
-// Fails only if one of the two folders can't be listed at all.
-pub fn scan(expected: Path, actual: Path) -> Scan {
+// Fails only if one of the two folders can't be listed at all. With `failures_only`, a snapshot
+// that has no output counts as equal.
+pub fn scan(expected: Path, actual: Path, failures_only: Bool = false) -> Scan {
   var found = Scan {}, unreadable = Map<Text, Text>()
   in_expected = entries(expected, "expected", edit unreadable)
   in_actual = entries(actual, "actual", edit unreadable)
@@ -38,7 +39,7 @@ pub fn scan(expected: Path, actual: Path) -> Scan {
       continue
     }
 
-    if versions.expected == versions.actual {
+    if versions.expected == versions.actual or (failures_only and versions.actual is none) {
       found.equal_count += 1
     } else {
       found.differing.push(versions)

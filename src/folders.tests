@@ -34,8 +34,8 @@ test "what can't be read isn't taken for missing" {
   put([("e/dir/f", "1"), ("a/dir/f", "1"), ("e/f", "1"), ("a/f", "2")])
   file_details.chmod("a/dir", 0)
   file_details.chmod("a/f", 0)
-  found = scan("e", "a")
-  expect found.differing == []
+  found = scan("e", "a", failures_only: each(false, true))
+  expect found.differing == [] and found.equal_count == 0
   expect skipped(found) == [
     "dir: can't be read in the actual folder: access is denied",
     "f: can't be read in the actual folder: access is denied",
@@ -90,7 +90,8 @@ test "whatever two folders hold under a name, it's compared or else set aside" {
   (expected, actual) = (each(every_entry()), each(every_entry()))
   expected.make("e")
   actual.make("a")
-  found = scan("e", "a")
+  failures_only = each(false, true)
+  found = scan("e", "a", failures_only)
 
   sides = [expected, actual]
   has_file = sides.any(side => side is :file(_))
@@ -103,8 +104,9 @@ test "whatever two folders hold under a name, it's compared or else set aside" {
 
   name = if has_file { "n" } else { "n/f" }
   (before, after) = (expected.text_at(name), actual.text_at(name))
+  has_passed = failures_only and after is none
   expect found
-    == if before != after {
+    == if before != after and not has_passed {
       Scan { differing: [versions(name, before, after)] }
     } else {
       Scan { equal_count: if before is none { 0 } else { 1 } }
@@ -113,9 +115,9 @@ test "whatever two folders hold under a name, it's compared or else set aside" {
 
 test "a disk that fails at any call never makes a file look new, missing or unchanged" {
   put([("e/d/f", "1"), ("a/d/f", "2"), ("e/g", "1"), ("a/g", "2")])
-  call = each(0..=40)
+  (call, failures_only) = (each(0..=40), each(false, true))
   Disk.failing_calls = [call]
-  found = scan("e", "a") catch _ { return }                   // The review doesn't start.
+  found = scan("e", "a", failures_only) catch _ { return }    // The review doesn't start.
   if call == 40 { expect not Disk.failing_calls.is_empty() }  // So no call was left out.
 
   compared =
@@ -150,4 +152,15 @@ test "no name but .git can differ unmentioned" (choices: List<u8>) {
   put([("e/{name}", "1"), ("a/{name}", "2")])
   found = scan("e", "a")
   expect found.differing.size + found.skipped.size == if name == ".git" { 0 } else { 1 }
+}
+
+test "a name that can't be compared hasn't passed, though it has no output" {
+  put([("e/.snapreview-00", "1"), ("e/closed", "1"), ("e/sub/passed", "1"), ("a/.git", "")])
+  file_details.chmod("e/closed", 0)
+  found = scan("e", "a", failures_only: true)
+  expect found.differing == [] and found.equal_count == 1
+  expect skipped(found) == [
+    ".snapreview-00: left by an interrupted write",
+    "closed: can't be read in the expected folder: access is denied",
+  ]
 }

@@ -1,4 +1,4 @@
-// snapreview EXPECTED ACTUAL
+// snapreview [--failures-only] EXPECTED ACTUAL
 //
 // Reviews changed snapshots on the terminal, and then prints what's left to investigate.
 import cli
@@ -30,8 +30,9 @@ claim never uses Review.decide except [App.decide]
 // EXPECTED, and prints the rest. Exits with 0 if none is left, with 1 if some are, and with 3 if
 // they couldn't all be printed.
 data Options {
-  expected: cli.File,  // the folder of saved snapshots
-  actual: cli.File,    // the folder of what the tests produced
+  expected: cli.File,   // the folder of saved snapshots
+  actual: cli.File,     // the folder of what the tests produced
+  failures_only: Bool,  // count a snapshot with no output as passed
 }
 
 Options is cli.Cli { expected as "EXPECTED", actual as "ACTUAL" }
@@ -41,7 +42,7 @@ const time_to_stop = 5s
 
 type Failure { message: LogLine }
 
-fn read_folders(expected: Path, actual: Path) -> folders.Scan {
+fn read_folders(expected: Path, actual: Path, failures_only: Bool) -> folders.Scan {
   {
     if io.is_within(expected, actual) or io.is_within(actual, expected) {
       fail Failure {
@@ -49,7 +50,7 @@ fn read_folders(expected: Path, actual: Path) -> folders.Scan {
       }
     }
 
-    folders.scan(expected, actual)
+    folders.scan(expected, actual, failures_only)
   } catch io.Error(e) {
     fail Failure { message: "{e}" }
   }
@@ -84,7 +85,7 @@ fn run(options: Options) -> u8 {
   // Exit code 0 means that every name was compared, and that each file which differed was found at
   // the end to hold the actual output that was read, or to be gone if there was none.
   claim if succeeds and result == 0 {
-    any read_folders(_, _) returned scan {
+    any read_folders(_, _, _) returned scan {
       scan.skipped.is_empty() and every versions in scan.differing {
         versions.expected == versions.actual
           or recheck.was_found(options.expected.path(), versions.name, versions.actual)
@@ -99,13 +100,13 @@ fn run(options: Options) -> u8 {
 
   // However the review ends, the list is printed, with all of the names that weren't compared.
   claim if succeeds {
-    any read_folders(_, _) returned scan {
+    any read_folders(_, _, _) returned scan {
       any list_what_is_left(_, listed, _, _) returned _ { listed == scan.skipped }
     }
   }
 
   folders.Scan { differing, equal_count, skipped } =
-    read_folders(options.expected.path(), options.actual.path())
+    read_folders(options.expected.path(), options.actual.path(), options.failures_only)
   review = Review.new(Comparison.new(changed_files.compare_all(differing)))
   var app = App {
     review,

@@ -45,8 +45,8 @@ fn use_disk(kind: DiskKind) {
 }
 
 // Starts a review whose list goes to a pipe, and waits for its screen.
-fn start_review() -> HostProcess {
-  process = start_command("e x", has_piped_output: true, has_terminal: true)
+fn start_review(arguments: Str = "e x") -> HostProcess {
+  process = start_command(arguments, has_piped_output: true, has_terminal: true)
   expect becomes_true(5s, () => process.terminal_output().contains("undecided"))
   process
 }
@@ -525,5 +525,47 @@ test "an altered file is left alone, and the rest of its family is written" with
       "e/2.snap:1: accepted but not written (altered since it was shown): “70” → “70.00”",
       "e/5.snap:1: undecided: “244” → “245.00”",
     ]
+  })
+}
+
+const failures_only = "--failures-only e a"
+
+// The folder e has five snapshots, and a has output for the first two.
+fn with_failures(scene: fn()) {
+  scenarios.run(main, autostart: false, () => {
+    for i in 1..=5 { write_file("e/{i}.snap", "color of item {i}\n") }
+    write_file("a/1.snap", "colour of item 1\n")
+    write_file("a/2.snap", "colour of item NaN\n")
+    scene()
+    for i in 3..=5 { expect read_file("e/{i}.snap") == "color of item {i}\n" }
+  })
+}
+
+test "with --failures-only, a snapshot with no output has passed" with scenarios {
+  with_failures(() => {
+    process = start_review(failures_only)
+    expect process.terminal_output().contains("2 files:")
+    expect process.terminal_output().contains("Group 1 of 2")
+    expect finish(process, "arwq") == 1
+    expect process.stdout() == "e/2.snap:1: rejected: “2” → “NaN”\n"
+    expect process.terminal_output()
+      .contains("3 files unchanged, 2 updated, 1 difference to investigate")
+    expect read_file("e/1.snap") == "colour of item 1\n"
+    expect read_file("e/2.snap") == "colour of item 2\n"
+  })
+}
+
+test "without --failures-only, such snapshots make a group, and all output stays" with scenarios {
+  with_failures(() => {
+    process = start_review("e a")
+    expect process.terminal_output().contains("5 files:")
+    expect process.terminal_output().contains("Group 1 of 3")
+    expect finish(process, "raawq") == 1
+    expect process.stdout()
+      == [3, 4, 5]
+        .map(i => "e/{i}.snap:1: rejected: no actual output (accepting deletes the file)\n")
+        .join("")
+    expect read_file("a/1.snap") == "colour of item 1\n"
+    expect read_file("a/2.snap") == "colour of item NaN\n"
   })
 }
