@@ -1,7 +1,6 @@
 stet 55 sha384:26ddffcae810c9e652173bd82c143449b901fbec22662ef3d37be99e9c436ea6b13803723d2f2c6d0cbd96cded67af8a
 
 // All that this program may access. The first operand is the expected folder, and the second is
-// the actual one.
+// the actual one, which is only changed with --failures-only.
 limits src/main.stet
-  may edit $1
-  may read $2
+  may edit $1, $2

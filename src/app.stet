@@ -1,4 +1,5 @@
 // Where the user is in a review, and what each of her commands does.
+import ./clearing { NotRemoved }
 import ./families { Row }
 import ./groups { Group, PassageId }
 import ./keyboard
@@ -24,6 +25,7 @@ pub data App {
   is_asking_to_quit: Bool = false,
   notice: Notice? = none,
   refused: Map<Size, Text> = Map(),  // by file, why the last write left it out
+  not_removed: List<NotRemoved> = [],
 }
 
 pub fn App.group(self) -> read Group { @review.comparison.groups[@group_at] }
@@ -217,4 +219,9 @@ pub fn App.write(edit self) {
     others = if @refused.size > 1 { " (and {@refused.size - 1} more)" } else { "" }
     Notice { text: "{wrote} Not written: {name}: {@refused.value_at(0)}{others}", is_warning: true }
   }
+}
+
+pub fn App.remove_approved_output(edit self) {
+  @not_removed =
+    keyboard.until_ctrl_c(() => clearing.remove_approved(@review, @expected_folder, @actual_folder))
 }

@@ -10,6 +10,11 @@ pub data Skipped { name: Text, reason: Text }
 
 pub data Scan { differing: List<Versions> = [], equal_count: Size = 0, skipped: List<Skipped> = [] }
 
+// Whether they're one folder, or one is inside the other.
+pub fn overlap(expected: Path, actual: Path) -> Bool {
+  io.is_within(expected, actual) or io.is_within(actual, expected)
+}
+
 // Fails only if one of the two folders can't be listed at all. With `failures_only`, a snapshot
 // that has no output counts as equal.
 pub fn scan(expected: Path, actual: Path, failures_only: Bool = false) -> Scan {

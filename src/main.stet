@@ -8,6 +8,7 @@ import terminal
 import extra/term_ui as ui
 import ./app { App }
 import ./changed_files
+import ./clearing
 import ./folders
 import ./groups { Comparison }
 import ./guarded
@@ -20,7 +21,7 @@ import ./writing
 
 // The only way to change a file is the one that first checks that it hasn't been altered.
 claim never uses files except [files.read, io.Folder.open_to_edit, guarded.change]
-claim never uses guarded.change except [writing.write_file]
+claim never uses guarded.change except [writing.write_file, clearing.remove_output]
 
 // Nothing else can record that a file was written, or give a verdict.
 claim never uses Review.mark_written except [writing.write_file]
@@ -30,9 +31,11 @@ claim never uses Review.decide except [App.decide]
 // EXPECTED, and prints the rest. Exits with 0 if none is left, with 1 if some are, and with 3 if
 // they couldn't all be printed.
 data Options {
-  expected: cli.File,   // the folder of saved snapshots
-  actual: cli.File,     // the folder of what the tests produced
-  failures_only: Bool,  // count a snapshot with no output as passed
+  expected: cli.File,  // the folder of saved snapshots
+  actual: cli.File,    // the folder of what the tests produced
+  // count a snapshot with no output as passed, and on quitting with q, remove from ACTUAL each file
+  // whose passages are all accepted and written
+  failures_only: Bool,
 }
 
 Options is cli.Cli { expected as "EXPECTED", actual as "ACTUAL" }
@@ -44,7 +47,7 @@ type Failure { message: LogLine }
 
 fn read_folders(expected: Path, actual: Path, failures_only: Bool) -> folders.Scan {
   {
-    if io.is_within(expected, actual) or io.is_within(actual, expected) {
+    if folders.overlap(expected, actual) {
       fail Failure {
         message: "the folders have to be different, and neither can be inside the other",
       }
@@ -58,7 +61,7 @@ fn read_folders(expected: Path, actual: Path, failures_only: Bool) -> folders.Sc
 
 // The screen goes to the terminal even if the list is redirected. The state isn't rolled back after
 // a panic, since it has to go on matching the files.
-fn run_on_screen(edit app: App) -> ui.Ending {
+fn run_on_screen(edit app: App, failures_only: Bool) -> ui.Ending {
   claim identical(app.review.comparison, (old app).review.comparison)
 
   (ending, received) = terminal.take_over_output(() => {
@@ -66,9 +69,13 @@ fn run_on_screen(edit app: App) -> ui.Ending {
       options = ui.Options { uses_alt: false }  // Esc and then a quick key are two keys.
       with Held = Typed {} {
         with Keyboard = Listener {}, ScreenIo = Replay {} {
-          ui.run_without_undo(options, (edit provider) => with ui.View = edit provider {
-            view.show(edit app)
-          })
+          review_ending = ui.run_without_undo(
+            options,
+            (edit provider) => with ui.View = edit provider { view.show(edit app) },
+          )
+
+          if failures_only and review_ending is :quit { app.remove_approved_output() }
+          review_ending
         }
       }
     })
@@ -95,13 +102,13 @@ fn run(options: Options) -> u8 {
 
   // Exit code 1 means that the system took all of the list.
   claim if succeeds and result == 1 {
-    after list_what_is_left(_, _, _, _) returned _ { Stdout.flush returned :done }
+    after list_what_is_left(_, _, _) returned _ { Stdout.flush returned :done }
   }
 
   // However the review ends, the list is printed, with all of the names that weren't compared.
   claim if succeeds {
     any read_folders(_, _, _) returned scan {
-      any list_what_is_left(_, listed, _, _) returned _ { listed == scan.skipped }
+      any list_what_is_left(_, listed, _) returned _ { listed == scan.skipped }
     }
   }
 
@@ -116,9 +123,9 @@ fn run(options: Options) -> u8 {
   }
 
   files = app.review.comparison.files.size
-  ending = if files == 0 { ui.Ending.quit } else { run_on_screen(edit app) }
+  ending = if files == 0 { ui.Ending.quit } else { run_on_screen(edit app, options.failures_only) }
 
-  left = list_what_is_left(app, skipped, options.expected.path(), options.expected.text())
+  left = list_what_is_left(app, skipped, options)
   is_list_lost = left > 0 and not flush_list()
   updated = List
     .filled_by(files, file => app.review.written_in(file).has(true))
@@ -135,15 +142,10 @@ fn run(options: Options) -> u8 {
 }
 
 // Returns the number of lines that it printed.
-fn list_what_is_left(
-  app: App,
-  skipped: [folders.Skipped],
-  expected: Path,
-  shown_folder: Str,
-) -> Size {
+fn list_what_is_left(app: App, skipped: [folders.Skipped], options: Options) -> Size {
   claim if result == 0 {
     skipped.is_empty() and every shown in app.review.comparison.files {
-      recheck.was_found(expected, shown.name, shown.actual())
+      recheck.was_found(options.expected.path(), shown.name, shown.actual())
     }
   }
 
@@ -153,16 +155,18 @@ fn list_what_is_left(
     }
   }
 
-  changed = recheck.changed_files(app.review, expected)
-  print_list(app, skipped + changed, shown_folder)
+  changed = recheck.changed_files(app.review, options.expected.path())
+  print_list(app, skipped + changed, options)
 }
 
 // Returns the number of lines.
-fn print_list(app: App, skipped: [folders.Skipped], expected_folder: Str) -> Size {
-  spec list = report.to_investigate(app.review, app.refused, skipped, expected_folder)
+fn print_list(app: App, skipped: [folders.Skipped], options: Options) -> Size {
+  spec list = report.to_investigate(app.review, app.refused, skipped, options.expected.text())
+    + app.not_removed.map(entry => report.not_removed_line(options.actual.text(), entry))
   claim io.printed() == list.flat_map(line => line.bytes + ['\n']) and result == list.size
 
-  lines = report.to_investigate(app.review, app.refused, skipped, expected_folder)
+  lines = report.to_investigate(app.review, app.refused, skipped, options.expected.text())
+    + app.not_removed.map(entry => report.not_removed_line(options.actual.text(), entry))
   for line in lines { Console.print(line) }
   lines.size
 }

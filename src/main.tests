@@ -541,6 +541,11 @@ fn with_failures(scene: fn()) {
   })
 }
 
+// The numbers of the files that are in the folder a.
+fn outputs() -> List<Int> {
+  [1, 2, 3, 4, 5].filter(i => read_file("a/{i}.snap") is not none)
+}
+
 test "with --failures-only, a snapshot with no output has passed" with scenarios {
   with_failures(() => {
     process = start_review(failures_only)
@@ -552,6 +557,7 @@ test "with --failures-only, a snapshot with no output has passed" with scenarios
       .contains("3 files unchanged, 2 updated, 1 difference to investigate")
     expect read_file("e/1.snap") == "colour of item 1\n"
     expect read_file("e/2.snap") == "colour of item 2\n"
+    expect outputs() == [2] and read_file("a/2.snap") == "colour of item NaN\n"
   })
 }
 
@@ -567,5 +573,90 @@ test "without --failures-only, such snapshots make a group, and all output stays
         .join("")
     expect read_file("a/1.snap") == "colour of item 1\n"
     expect read_file("a/2.snap") == "colour of item NaN\n"
+  })
+}
+
+test "approved output is removed at q, and a second run finds nothing" with scenarios {
+  with_failures(() => {
+    process = start_review(failures_only)
+    (earlier_keys, last_key) = each(("aaw", "q"), ("aaq", "w"))
+    press(process, earlier_keys)
+    expect outputs() == [1, 2]
+    expect finish(process, last_key) == 0 and process.stdout() == ""
+    on_machine(() => { expect io.list_names("a") == [] })
+    expect run_command(failures_only)
+      == CommandResult { stderr: "5 files unchanged, 0 updated, 0 differences to investigate\n" }
+  })
+}
+
+test "a file that has a passage on the list keeps its output" with scenarios {
+  with_failures(() => {
+    (keys, status) = each(
+      ("aawuwq", "undecided"),
+      ("awaqd", "accepted but not written"),
+      ("aawrqd", "rejected but still written"),
+    )
+    process = start_review(failures_only)
+    expect finish(process, keys) == 1 and outputs() == [2]
+    expect process.stdout() == "e/2.snap:1: {status}: “2” → “NaN”\n"
+  })
+}
+
+test "nothing is removed if Ctrl-C or a signal ends the review" with scenarios {
+  with_failures(() => {
+    process = start_review(failures_only)
+    press(process, "aaw")
+    is_key = each(true, false)
+    if is_key { process.type_text("\x03") } else { process.signal(:term) }
+    expect process.wait_for_exit(1m) == if is_key { 130 } else { 143 }
+    expect outputs() == [1, 2] and process.stdout() == ""
+    for i in [1, 2] { expect read_file("e/{i}.snap") == read_file("a/{i}.snap") }
+  })
+}
+
+test "a new snapshot's output is removed, but not its folder, or output that matched"
+    with scenarios {
+  with_failures(() => {
+    for i in [1, 2] { remove_file("a/{i}.snap") }
+    write_file("a/3.snap", "color of item 3\n")
+    write_file("a/new/6.snap", "hello\n")
+    process = start_review(failures_only)
+    expect process.terminal_output().contains("Group 1 of 1")
+    expect finish(process, "awq") == 0
+    expect read_file("e/new/6.snap") == "hello\n" and read_file("a/3.snap") == "color of item 3\n"
+    on_machine(() => { expect io.list_names("a/new") == [] })
+  })
+}
+
+test "output that can't be removed is listed, and the rest is removed" with scenarios {
+  with_failures(() => {
+    on_machine(() => {
+      for side in ["e", "a"] {
+        io.make_folders("./{side}/sub")
+        io.rename("./{side}/1.snap", "./{side}/sub/1.snap")
+      }
+
+      file_details.chmod("a/sub", 0o555)
+    })
+
+    (given, shown) = each(("a", "a"), ("./a/", "./a"))
+    process = start_review("--failures-only e {given}")
+    expect finish(process, "aawq") == 1
+    expect process.stdout() == "{shown}/sub/1.snap: not removed: access is denied\n"
+    expect process.terminal_output().contains("2 updated, 1 difference to investigate")
+    for side in ["e", "a"] {
+      expect read_file("{side}/sub/1.snap") == "colour of item 1\n"
+    }
+
+    expect read_file("e/2.snap") == "colour of item NaN\n" and outputs() == []
+  })
+}
+
+test "the help gives both of the things that --failures-only does" with scenarios {
+  with_failures(() => {
+    help = run_command("--help").stdout.words().list().join(" ")
+    for words in ["--failures-only", "no output as passed", "remove from ACTUAL"] {
+      expect help.contains(words)
+    }
   })
 }

@@ -41,7 +41,7 @@ pub spec fn was_found(folder: Path, name: Str, contents: [u8]?) -> Bool {
 }
 
 // None stands for no file. A file that can't be read doesn't count as holding anything.
-fn holds(folder: Path, name: Str, contents: [u8]?) -> Bool {
+pub fn holds(folder: Path, name: Str, contents: [u8]?) -> Bool {
   claim if result and contents is some(bytes) {
     any Folder.read(_, path, _) returned found { path == name and found == bytes }
   }

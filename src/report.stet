@@ -1,5 +1,6 @@
 // The list to investigate: every difference that's left, one on each line.
 import ./changed_files { line_breaks }
+import ./clearing { NotRemoved }
 import ./folders { Skipped }
 import ./groups { PassageId }
 import ./review { Review }
@@ -64,6 +65,12 @@ fn skipped_line(folder: Str, entry: Skipped) -> Text {
   claim result.starts_with(shown_path(folder, entry.name))
 
   "{shown_path(folder, entry.name)}: not compared: {entry.reason}"
+}
+
+pub fn not_removed_line(actual_folder: Str, entry: NotRemoved) -> Text {
+  claim result.starts_with(shown_path(actual_folder, entry.name))
+
+  "{shown_path(actual_folder, entry.name)}: not removed: {entry.reason}"
 }
 
 fn shown_path(folder: Str, name: Str) -> Text { visible(folder.trim_suffix("/") + "/" + name) }

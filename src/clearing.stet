@@ -1,0 +1,59 @@
+// Removes approved output from the actual folder.
+import io
+import tasks
+import ./folders
+import ./guarded
+import ./recheck
+import ./review { Review }
+
+// Approved output that's still in the actual folder.
+pub data NotRemoved { name: Text, reason: Text }
+
+table Refusal      | reason: Str {
+  interrupted      | "interrupted"
+  snapshot_changed | "its snapshot has changed"
+  overlap          | "the two folders now overlap"
+}
+
+// Removes the output of each file whose passages are all accepted and written. One that fails
+// doesn't hold up the others, and is returned. Like the files, those are in order of names.
+pub fn remove_approved(review: Review, expected: Path, actual: Path) -> List<NotRemoved> {
+  var left = List<NotRemoved>()
+  for file, shown in review.comparison.files {
+    if not is_approved(review, file) { continue }
+    {
+      // After a signal or Ctrl-C, the file that's under way is finished, and no other is begun.
+      if tasks.is_canceled() { fail Refusal.interrupted }
+      as_cleanup(() => remove_output(shown.name, shown.patch.after, expected, actual))
+    } catch e {
+      reason: Text = match e {
+        Refusal(refusal) => refusal.reason
+        io.Error(failure) if failure.reason is :changed => "altered since it was shown"
+        io.Error(failure) => "{failure.reason}"
+      }
+
+      left.push(NotRemoved { name: shown.name, reason })
+    }
+  }
+
+  left
+}
+
+fn is_approved(review: Review, file: Size) -> Bool {
+  not review.written_in(file).has(false) and not review.needs_writing(file)
+}
+
+fn remove_output(name: Str, approved: [u8], expected: Path, actual: Path) {
+  if recheck.holds(actual, name, none) { return }  // It has gone already.
+
+  // The output mustn't be the last copy of what was approved, or have become a snapshot itself.
+  if not recheck.holds(expected, name, approved) { fail Refusal.snapshot_changed }
+  if folders.overlap(expected, actual) { fail Refusal.overlap }
+  _ = guarded.change(
+    io.Folder.open_to_edit(actual),
+    name,
+    seen: approved,
+    wanted: none,
+    permissions: none,
+  )
+}
