@@ -660,3 +660,26 @@ test "the help gives both of the things that --failures-only does" with scenario
     }
   })
 }
+
+test "newer output survives at whatever moment of the removal it comes" with scenarios {
+  with_failures(() => {
+    process = start_review(failures_only)
+    press(process, "arw")
+    operation = each(1..=70)
+    (code, edited) = sim.pause_at_file_operation(
+      operation,
+      1m,
+      () => finish(process, "q"),
+      _ => write_file("a/1.snap", "newer"),
+    )
+    if operation == 70 { expect edited is none }  // So no operation was left out.
+    expect code == 1 and read_file("a/1.snap") == if edited is none { none } else { "newer" }
+    on_machine(() => { expect io.list_names("a").size == outputs().size })
+    if operation == 1 {
+      expect process.stdout().lines() == [
+        "e/2.snap:1: rejected: “2” → “NaN”",
+        "a/1.snap: not removed: altered since it was shown",
+      ]
+    }
+  })
+}
