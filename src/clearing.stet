@@ -21,11 +21,7 @@ pub fn remove_approved(review: Review, expected: Path, actual: Path) -> List<Not
   var left = List<NotRemoved>()
   for file, shown in review.comparison.files {
     if not is_approved(review, file) { continue }
-    {
-      // After a signal or Ctrl-C, the file that's under way is finished, and no other is begun.
-      if tasks.is_canceled() { fail Refusal.interrupted }
-      as_cleanup(() => remove_output(shown.name, shown.patch.after, expected, actual))
-    } catch e {
+    remove_output(shown.name, shown.patch.after, expected, actual) catch e {
       reason: Text = match e {
         Refusal(refusal) => refusal.reason
         io.Error(failure) if failure.reason is :changed => "altered since it was shown"
@@ -46,14 +42,18 @@ fn is_approved(review: Review, file: Size) -> Bool {
 fn remove_output(name: Str, approved: [u8], expected: Path, actual: Path) {
   if recheck.holds(actual, name, none) { return }  // It has gone already.
 
-  // The output mustn't be the last copy of what was approved, or have become a snapshot itself.
-  if not recheck.holds(expected, name, approved) { fail Refusal.snapshot_changed }
-  if folders.overlap(expected, actual) { fail Refusal.overlap }
-  _ = guarded.change(
-    io.Folder.open_to_edit(actual),
-    name,
-    seen: approved,
-    wanted: none,
-    permissions: none,
-  )
+  // The output mustn't be the last copy of what was approved.
+  is_saved = recheck.holds(expected, name, approved)
+
+  // A signal or Ctrl-C only arrives at a wait, so this comes after the reads.
+  if tasks.is_canceled() { fail Refusal.interrupted }
+  if not is_saved { fail Refusal.snapshot_changed }
+
+  // From here on, the file is finished even if one comes.
+  as_cleanup(() => {
+    // If a folder has been replaced by a link, the output may be a snapshot itself.
+    if folders.overlap(expected, actual) { fail Refusal.overlap }
+    folder = io.Folder.open_to_edit(actual)
+    _ = guarded.change(folder, name, seen: approved, wanted: none, permissions: none)
+  })
 }

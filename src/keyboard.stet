@@ -27,8 +27,10 @@ NoKeyboard is Keyboard {
   }
 }
 
-// What has been typed, and hasn't yet reached the view.
-pub data Typed { bytes: List<u8> = [] }
+pub data Typed {
+  bytes: List<u8> = [],             // what has been typed, and hasn't yet reached the view
+  has_passed_ctrl_c: Bool = false,  // whether the view has been given a Ctrl-C
+}
 
 // Ctrl-C overtakes the keys that are waiting.
 fn Typed.add(edit self, more: [u8]) {
@@ -42,7 +44,16 @@ fn Typed.next(edit self, max_bytes: Size) -> List<u8> {
   replace(edit @bytes, rest)
 }
 
-pub shared port Held = Typed { add, has_ctrl_c, next }
+fn Typed.note_passed(edit self, keys: [u8]) {
+  if keys.has(ctrl_c) { @has_passed_ctrl_c = true }
+}
+
+// When the view quits, it drops the other keys that it has read. This holds any Ctrl-C again.
+fn Typed.recall_ctrl_c(edit self) {
+  if @has_passed_ctrl_c { @add([ctrl_c]) }
+}
+
+pub shared port Held = Typed { add, has_ctrl_c, next, note_passed, recall_ctrl_c }
 
 pub data Listener {}
 
@@ -66,7 +77,13 @@ pub data Replay {}
 pub Replay is ScreenIo {
   fn read(self, max_bytes: Size) -> ScreenIo.read {
     held = Held.next(max_bytes)
-    if held.is_empty() { ScreenIo.read(max_bytes) } else { :bytes(held) }
+    answer: ScreenIo.read = if held.is_empty() { ScreenIo.read(max_bytes) } else { :bytes(held) }
+    match answer {
+      :bytes(keys) => Held.note_passed(keys)
+      :closed | :timed_out | :canceled | :malformed => {}
+    }
+
+    answer
   }
 
   forward size, palette, is_full_screen, hold, release, draw, write, wait_for_resize, suspend

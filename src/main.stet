@@ -74,8 +74,7 @@ fn run_on_screen(edit app: App, failures_only: Bool) -> ui.Ending {
             (edit provider) => with ui.View = edit provider { view.show(edit app) },
           )
 
-          if failures_only and review_ending is :quit { app.remove_approved_output() }
-          review_ending
+          if failures_only and review_ending is :quit { clear_up(edit app) } else { review_ending }
         }
       }
     })
@@ -86,6 +85,13 @@ fn run_on_screen(edit app: App, failures_only: Bool) -> ui.Ending {
   // If a signal stopped the program, it exits by that signal once main has returned.
   if received is some(signal) { Signals.exit_with_signal(signal) }
   ending
+}
+
+// This runs before the screen is left, so that Ctrl-C and signals stop it as they do a write.
+fn clear_up(edit app: App) -> ui.Ending {
+  Held.recall_ctrl_c()
+  app.remove_approved_output()
+  if Held.has_ctrl_c() { :interrupted } else { :quit }
 }
 
 fn run(options: Options) -> u8 {

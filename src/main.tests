@@ -683,3 +683,68 @@ test "newer output survives at whatever moment of the removal it comes" with sce
     }
   })
 }
+
+const leave_screen = "\x1b[?1049l"
+
+test "after Ctrl-C or a signal, no removal is begun, and the rest are listed" with scenarios {
+  with_failures(() => {
+    is_key = each(true, false)
+    var counts_left = List<Size>()
+    loop {
+      for i in [1, 2] {
+        write_file("e/{i}.snap", "color")
+        write_file("a/{i}.snap", "colour")
+      }
+
+      process = start_review(failures_only)
+      press(process, "aw")
+      operation = counts_left.size + 1
+      (_, shown) = sim.pause_at_file_operation(
+        operation,
+        1m,
+        () => press(process, "q"),
+        _ => {
+          if is_key { process.type_text("\x03") } else { process.signal(:term) }
+          process.terminal_output()
+        },
+      )
+
+      // The operations that follow are those of the last reading.
+      if (shown else panic("the snapshots are read again")).contains(leave_screen) { break }
+
+      expect process.wait_for_exit(1m) == if is_key { 130 } else { 143 }
+      expect process.stdout()
+        == outputs().map(i => "a/{i}.snap: not removed: interrupted\n").join("")
+      on_machine(() => { expect io.list_names("a").size == outputs().size })
+      counts_left.push(outputs().size)
+    }
+
+    // Each file takes half of the operations, and is spared by a stop at or before its first.
+    expect counts_left.reversed().is_sorted()
+    expect counts_left[0] == 2 and counts_left[counts_left.size / 2] == 1
+  })
+}
+
+test "nothing is removed after Ctrl-C or a signal in a write, though q came first" with scenarios {
+  with_failures(() => {
+    process = start_review(failures_only)
+    press(process, "awa")
+    (keys, is_key) = (each("qw", "wq"), each(true, false))
+    _ = sim.pause_at_file_operation(
+      5,
+      1m,
+      () => press(process, keys),
+      _ => if is_key { process.type_text("\x03") } else { process.signal(:term) },
+    )
+    expect process.wait_for_exit(1m) == if is_key { 130 } else { 143 }
+    expect outputs() == [1, 2] and read_file("e/2.snap") == read_file("a/2.snap")
+  })
+}
+
+test "nothing is removed if Ctrl-C arrives together with q" with scenarios {
+  with_failures(() => {
+    process = start_review(failures_only)
+    press(process, "aaw")
+    expect finish(process, "q\x03") == 130 and outputs() == [1, 2]
+  })
+}
