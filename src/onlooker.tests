@@ -33,6 +33,7 @@ pub type Onlooker {
   snapshots: List<Snapshot>,
   marks: Marks = Marks {},
   earlier_marks: List<Marks> = [],
+  written: List<Text> = [],  // the locations that were accepted at the latest write
   pub readonly disk: Map<Text, List<u8>> = Map(),  // what the folder e should hold
 }
 
@@ -110,12 +111,20 @@ pub fn Onlooker.counts(self) -> Text {
 
 pub fn Onlooker.write(edit self) {
   accepted = @spots().filter(spot => @mark(spot) is :accepted).map(spot => copy spot.location)
+  @written = accepted
   @disk = Map()
   for file in 0..@snapshots.size {
     if @contents(file, line => accepted.has("f{file}:{line}")) is some(bytes) {
       @disk["e/f{file}"] = bytes
     }
   }
+}
+
+// Whether quitting now with --failures-only should leave this file's output.
+pub fn Onlooker.keeps_output(self, name: Str) -> Bool {
+  @spots()
+    .filter(spot => spot.location.starts_with("{name}:"))
+    .any(spot => @mark(spot) is not :accepted or not @written.has(spot.location))
 }
 
 // Takes note of an event that comes while this frame is on the screen.

@@ -169,7 +169,7 @@ fn check_with_onlooker(snapshots: [Snapshot], steps: [Step]) {
     driver.session.send_event(event)
     screen = driver.press("")
     expect Fs.files == onlooker.disk
-    if driver.session.has_quit() { return }
+    if driver.session.has_quit() { return check_removal(edit driver, onlooker) }
     expect screen.contains(onlooker.counts())
   }
 
@@ -177,6 +177,21 @@ fn check_with_onlooker(snapshots: [Snapshot], steps: [Step]) {
   onlooker.write()
   driver.app.write()
   expect Fs.files == onlooker.disk
+  check_removal(edit driver, onlooker)
+}
+
+fn check_removal(edit driver: Driver, onlooker: Onlooker) {
+  var wanted = copy onlooker.disk
+  for file in onlooker.versions() {
+    output = file.actual else continue
+    Fs.files["a/{file.name}"] = output
+    if onlooker.keeps_output(file.name) or file.expected == file.actual {
+      wanted["a/{file.name}"] = output
+    }
+  }
+
+  driver.app.remove_approved_output()
+  expect Fs.files == wanted and driver.app.not_removed == []
 }
 
 test "nothing is written until w is pressed" {
