@@ -4,6 +4,7 @@ import tasks
 import ./folders
 import ./guarded
 import ./recheck
+import ./report
 import ./review { Review }
 
 // Approved output that's still in the actual folder.
@@ -18,6 +19,22 @@ table Refusal      | reason: Str {
 // Removes the output of each file whose passages are all accepted and written. One that fails
 // doesn't hold up the others, and is returned. Like the files, those are in order of names.
 pub fn remove_approved(review: Review, expected: Path, actual: Path) -> List<NotRemoved> {
+  // It only asks to remove the output of a file that has no passage on the list.
+  claim before remove_output(name, approved, snapshots, outputs) {
+    snapshots == expected and outputs == actual and any file, shown in review.comparison.files {
+      name == shown.name
+        and approved == shown.patch.after
+        and every id in report.unsettled(review) { review.comparison.places[id].file != file }
+    }
+  }
+
+  // No approved output is passed over in silence.
+  claim every file, shown in review.comparison.files {
+    not review.is_settled(file)
+      or remove_output(shown.name) returned _
+      or any entry in result { entry.name == shown.name }
+  }
+
   var left = List<NotRemoved>()
   for file, shown in review.comparison.files {
     if not is_approved(review, file) { continue }
@@ -36,10 +53,25 @@ pub fn remove_approved(review: Review, expected: Path, actual: Path) -> List<Not
 }
 
 fn is_approved(review: Review, file: Size) -> Bool {
+  claim result == review.is_settled(file)
+
   not review.written_in(file).has(false) and not review.needs_writing(file)
 }
 
 fn remove_output(name: Str, approved: [u8], expected: Path, actual: Path) {
+  // The output has to be what was approved, and its snapshot has been found to hold the same.
+  claim before guarded.change(_, target, seen, wanted, _) {
+    target == name
+      and seen == approved
+      and wanted is none
+      and recheck.was_found(expected, name, approved)
+  }
+
+  claim before io.Folder.open_to_edit(path) { path == actual }
+  claim if succeeds {
+    guarded.change returned _ or recheck.was_found(actual, name, none)
+  }
+
   if recheck.holds(actual, name, none) { return }  // It has gone already.
 
   // The output mustn't be the last copy of what was approved.

@@ -18,6 +18,10 @@ pub fn overlap(expected: Path, actual: Path) -> Bool {
 // Fails only if one of the two folders can't be listed at all. With `failures_only`, a snapshot
 // that has no output counts as equal.
 pub fn scan(expected: Path, actual: Path, failures_only: Bool = false) -> Scan {
+  claim if succeeds and failures_only {
+    every versions in result.differing { versions.actual is not none }
+  }
+
   var found = Scan {}, unreadable = Map<Text, Text>()
   in_expected = entries(expected, "expected", edit unreadable)
   in_actual = entries(actual, "actual", edit unreadable)

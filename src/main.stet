@@ -33,8 +33,8 @@ claim never uses Review.decide except [App.decide]
 data Options {
   expected: cli.File,  // the folder of saved snapshots
   actual: cli.File,    // the folder of what the tests produced
-  // count a snapshot with no output as passed, and on quitting with q, remove from ACTUAL each file
-  // whose passages are all accepted and written
+  // count a snapshot with no output as passed, and on quitting with q, remove from
+  // ACTUAL each file whose passages are all accepted and written
   failures_only: Bool,
 }
 
@@ -63,6 +63,10 @@ fn read_folders(expected: Path, actual: Path, failures_only: Bool) -> folders.Sc
 // a panic, since it has to go on matching the files.
 fn run_on_screen(edit app: App, failures_only: Bool) -> ui.Ending {
   claim identical(app.review.comparison, (old app).review.comparison)
+  claim before io.Folder.open_to_edit(path) { failures_only or path == (old app).expected_folder }
+  claim before writing.write_file(reviewed, _, _, _) {
+    identical(reviewed.comparison, (old app).review.comparison)
+  }
 
   (ending, received) = terminal.take_over_output(() => {
     terminal.full_screen(time_to_stop, screen => with ScreenIo = screen.io() {
@@ -104,6 +108,18 @@ fn run(options: Options) -> u8 {
           or recheck.was_found(options.expected.path(), versions.name, versions.actual)
       }
     }
+  }
+
+  // Without the option, nothing is cleared away, and only the expected folder is opened to edit.
+  claim before clearing.remove_output(_, _, _, _) { options.failures_only }
+  claim before io.Folder.open_to_edit(path) {
+    options.failures_only or path == options.expected.path()
+  }
+
+  // With it, no write is given a snapshot that it could delete for having no output.
+  claim before writing.write_file(reviewed, _, _, _) {
+    not options.failures_only
+      or every shown in reviewed.comparison.files { shown.kind is not :missing }
   }
 
   // Exit code 1 means that the system took all of the list.
@@ -150,14 +166,19 @@ fn run(options: Options) -> u8 {
 // Returns the number of lines that it printed.
 fn list_what_is_left(app: App, skipped: [folders.Skipped], options: Options) -> Size {
   claim if result == 0 {
-    skipped.is_empty() and every shown in app.review.comparison.files {
-      recheck.was_found(options.expected.path(), shown.name, shown.actual())
-    }
+    skipped.is_empty()
+      and app.not_removed.is_empty()
+      and every shown in app.review.comparison.files {
+        recheck.was_found(options.expected.path(), shown.name, shown.actual())
+      }
   }
 
   claim any recheck.changed_files(_, _) returned changed {
     any print_list(listed_app, listed, _) returned count {
-      identical(listed_app.review, app.review) and listed == skipped + changed and count == result
+      identical(listed_app.review, app.review)
+        and listed_app.not_removed == app.not_removed
+        and listed == skipped + changed
+        and count == result
     }
   }
 

@@ -73,6 +73,11 @@ fn write_file(edit review: Review, file: Size, expected: Path, actual: Path) {
     wanted is not none or changed.kind is :new or late_output.rule_out(actual, name) returned _
   }
 
+  // A snapshot that was there at the start, and had output, is never deleted.
+  claim before guarded.change(_, _, _, wanted, _) {
+    wanted is not none or changed.kind is :new | :missing
+  }
+
   // The next write to this file will expect what this one wrote, and the record of each other file
   // stays as it was.
   claim if succeeds {
