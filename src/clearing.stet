@@ -69,10 +69,10 @@ fn remove_output(name: Str, approved: [u8], expected: Path, actual: Path) {
 
   claim before io.Folder.open_to_edit(path) { path == actual }
   claim if succeeds {
-    guarded.change returned _ or recheck.was_found(actual, name, none)
+    guarded.change returned _ or is_gone(actual, name) returned true
   }
 
-  if recheck.holds(actual, name, none) { return }  // It has gone already.
+  if is_gone(actual, name) { return }
 
   // The output mustn't be the last copy of what was approved.
   is_saved = recheck.holds(expected, name, approved)
@@ -88,4 +88,9 @@ fn remove_output(name: Str, approved: [u8], expected: Path, actual: Path) {
     folder = io.Folder.open_to_edit(actual)
     _ = guarded.change(folder, name, seen: approved, wanted: none, permissions: none)
   })
+}
+
+// `recheck.holds` could tell this too, but it would list the folder for each file that's there.
+fn is_gone(actual: Path, name: Str) -> Bool {
+  (io.Folder.open_to_read(actual).stat(name) is none) catch e { e.reason is :missing }
 }
