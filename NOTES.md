@@ -2,6 +2,7 @@
 
 ## Open questions about the spec
 - With `--failures-only`, has a snapshot passed if it has no output but can't be read? It's a plain file that's only in the expected folder, and also a name that can't be compared. It's listed as not compared, as it is without the option.
+- Does anyone name the expected folder through a link inside the actual one, as in `snapreview a/link a`? That used to start, and is now refused with exit code 2 even without the option, because Stet doesn't follow a link out of a folder that the program may edit. Allowing it would take access to every file.
 
 ## Rules that must always hold
 1. Accepting a group changes only its own passages, even in files that have other differences.
@@ -40,6 +41,7 @@
   2. Both are 1 to 18 digits. The pattern is new minus old: `numbers +3`, `numbers -2`, `numbers +0`.
   3. Each is cut into parts: a run of digits, a run of letters, or any other character. A capital after a small letter begins a new part. The parts that both share are dropped at the start, and then at the end. So are the spaces and tabs that begin what's left, or follow a line break in it. The pattern is what remains: `like “User” → “Account”`, `like add “.00”`, or `spacing only` if nothing does. If each side is then just a run of digits, there is no pattern.
 - In a pattern, digits are 0 to 9, letters and their cases are Unicode's, and a line break is a line feed. A byte that isn't UTF-8 is a part by itself. An empty side isn't a run of digits, so v → v2 is `like add “2”`.
+- A passage that only re-indents several lines keeps the words between its indents, so its pattern is one such as `like “b↵” → “b↵”`, and not `spacing only`.
 - Four or more groups with one pattern are a family. Patterns are compared in full, even if the screen cuts them short.
 - The review opens unfolded. `f` works in the top list alone. The selection goes from a group to its family, and from a family to its first group. With no families, `f` only says so.
 - Rows are listed largest first, by passages. Folded rows that tie keep the unfolded order of their first groups, and a family's groups keep that order too.
