@@ -22,6 +22,7 @@ import ./writing
 // The only way to change a file is the one that first checks that it hasn't been altered.
 claim never uses files except [files.read, io.Folder.open_to_edit, guarded.change]
 claim never uses guarded.change except [writing.write_file, clearing.remove_output]
+claim never uses clearing.remove_output except [clearing.remove_approved]
 
 // Nothing else can record that a file was written, or give a verdict.
 claim never uses Review.mark_written except [writing.write_file]
