@@ -53,21 +53,36 @@ If such a file isn't removed, as when the tests have changed it since it was sho
     tmp/actual/1.snap: not removed: altered since it was shown
 
 ## How sure it is
-Each item says what's **proved**, for calls that return, and then where that proof stops.
+Each item says what's **proved**, provided that the program doesn't crash or hang, and then what's only tested.
 
-- **Files.** Each file that was found to differ is reviewed under its own name, with the two texts that were read. Reading the folders and pairing their names is only tested.
-- **Passages.** Accepting a passage replaces its bytes and changes no others, whatever was decided about the rest of the file. With all of a file's passages accepted, its new contents are the actual output, and with none they're what was read. Where passages begin and end is only tested.
-- **Groups.** Every passage of every file is in exactly one group, and two share a group exactly when they take out the same bytes and put in the same bytes. All missing files count as one change. That one edit is cut into the same passages everywhere, and so makes one group, is only tested, and NOTES.md names the cases in which it isn't. The change and the count that are worked out for a group's row are those of its members, and its examples are among them. The count of files, the mark "odd", the order and how a change is drawn are only tested.
-- **Families.** Each pattern that four or more groups have makes one family, which holds just those groups and their passages, and there are no other families. The folded list has every passage on exactly one row, and a family counts as many passages as its groups do. Folding and unfolding change no verdict. New, missing and binary files have no pattern, but which one any other change has is only tested. So are the order, the examples, the count of files, the mark "odd", where the selection goes, and that the screen draws the right list.
-- **Decisions.** A decision on a family reaches just its passages, apart from those with their own verdict or their group's. One on a group reaches just the passages that make its row's change, apart from those with a verdict of their own, and clearing it gives them their family's verdict, if there is one. One on a member reaches that member alone, and clearing it makes it follow its group again. An undo straight after a decision that changed something restores the review exactly. That a key decides the row which is highlighted, and that nothing is written until `w`, is only tested, against a model that sees just the screen and the keys.
-- **What's written.** Files are changed through one function. For a snapshot, it's told to expect what was shown or last written, and to write the shown text with just the accepted passages applied. A write that succeeds is recorded as what to expect next time, for that file alone. A failed write, a decision and an undo leave that record as it was. Unless Ctrl-C or a signal stops it, a write brings every file up to date or reports it as refused. That a fair write succeeds is only tested.
-- **Late output.** A snapshot is only deleted for having no output after that same write has opened the actual folder, looked its name up, and found nothing, or a file that it took for a rename to another case. Telling such a rename, and the reasons that the list gives, are only tested.
-- **Passing snapshots.** With `--failures-only`, no write is given a snapshot that had no output, and so a write only deletes files that were shown as new. That such a snapshot counts as unchanged is only tested.
-- **Clearing output.** Without the option, only the expected folder is opened for editing. With it, a file's output is only removed if none of its passages is on the list, and its snapshot was read again and held that output. That goes through the same function as a write, which is told to expect the output that was shown. Once clearing begins, each file whose passages are all accepted and written is removed, is taken to have gone already, or is reported as not removed. The rest is only tested: that `q` begins it, that Ctrl-C and signals stop it, that it refuses folders which have come to overlap, and that its reports reach the list, in order of names.
-- **Permissions.** Those that a deletion reports are kept for that file, and are asked for when it's created again. That they're the ones that it had, that it ends with exactly those, and that it's never more open on the way, is only tested.
-- **Altered files.** That function writes no other bytes. It reads the file and finds it unchanged before it moves it aside, and again before it discards it, on every kind of disk. If that second check fails, it makes the call that puts the file back under its name. These proofs are about which calls are made, and in what order. What the disk then holds is only tested: that a new file never replaces another, that a file which is read-only or open for writing is refused, and that a write survives a power cut, a disk fault, a signal, a second review or an edit at any one of its file operations.
-- **The list.** It's printed with one line for each passage that isn't both accepted and written, one for each name that wasn't compared, and last, one for each output that's recorded as not removed. Each line begins with the file's path. How that's spelled, the line number and the rest of the wording are only tested. Exit code 1 after a review means that the output was then flushed, with nothing reported lost. That a lost list exits with 3 is only tested.
-- **Exit code 0** after a review means that no name was set aside as not compared, and that each file which differed was read again at the end and held the actual output that was read. That a deleted file is really gone is looked up too, by code that's only tested. Files that matched at the start aren't read again, and nor is the actual output. Anything called .git doesn't count. That a finished review does exit with 0 is only tested.
+The rules about changing files share two gaps. They're proved of what the program asks the disk to do, and in what order, so what the disk then holds is only tested. It's also only tested that writing and clearing are given the right two folders, the right way round.
+
+- **Files.** Each file that was found to differ is reviewed under its own name, with the two texts that were read.
+  - Only tested: reading the folders and pairing their names.
+- **Passages.** Accepting a passage replaces its bytes and changes no others, whatever was decided about the rest of the file. With all of a file's passages accepted, its new contents are the actual output, and with none they're what was read.
+  - Only tested: where passages begin and end.
+- **Groups.** Every passage is in exactly one group. Two changes to text share a group exactly when they take out the same bytes and put in the same bytes. So do two new files, or two binary ones, and all missing files make one group. A group's change, count and examples come from its own members.
+  - Only tested: the count of files, the mark "odd", the order, how a row is drawn, and that one edit makes one group. NOTES.md and REVIEWS.md name cases in which it doesn't.
+- **Families.** Each pattern that four or more groups have makes one family, which holds just those groups, and there are no other families. The folded list has every passage on exactly one row, and a family counts as many passages as its groups do. Folding and unfolding change no verdict. New, missing and binary files have no pattern.
+  - Only tested: which pattern any other change has, the order, the examples, the count of files, the mark "odd", where the selection goes, and that the screen draws the right list.
+- **Decisions.** Deciding a family, a group or a member reaches its own passages and no others. A member's own verdict outranks its group's, and a group's outranks its family's. Clearing one makes it follow its group or family again. One undo straight after a decision that changed something restores every verdict.
+  - Only tested: that a key decides the highlighted row, that `u` undoes just one decision, and that nothing is written until `w`.
+- **What's written.** A snapshot is given the text that was shown, with just the accepted passages applied. Unless Ctrl-C or a signal stops it, a write brings every file up to date or records it as refused.
+  - Only tested: that a file isn't refused without cause, and that you're shown why.
+- **Altered files.** A file is only replaced or deleted if it still holds what was shown, or what this review last wrote there. It's read and compared before it's moved aside, and again before it's discarded, on every kind of disk. If that second check fails, the program asks the disk to put it back.
+  - Only tested: that a new file never replaces another, that a file which is read-only or open for writing is refused, and that a write survives a power cut, a disk fault, a signal, a second review or an edit at any one of its steps.
+- **Late output.** Before a write deletes a snapshot for having no output, it looks for that output again. It goes ahead only if it finds nothing, or a file that it takes for a rename to another case.
+  - Only tested: recognizing such a rename, and the reasons that the list gives.
+- **Permissions.** When you take back a deletion, the file is created with the permissions that were recorded as it was deleted.
+  - Only tested: that they're the ones that it had, that it ends with exactly those, and that it's never more open on the way.
+- **Passing snapshots.** With `--failures-only`, a write never touches a snapshot that had no output, and only deletes files that were shown as new.
+  - Only tested: that clearing deletes no snapshot either, and that a snapshot with no output counts as unchanged.
+- **Clearing output.** Without `--failures-only`, only the expected folder is opened for editing. With it, output is only removed if all of its passages are accepted and written, it's still what was shown, and its snapshot was read again and held the same. Once clearing begins, each approved output is removed, is taken to have gone already, or is recorded as not removed.
+  - Only tested: that `q` begins it, that Ctrl-C and signals stop it, that it refuses folders which have come to overlap, and that what it didn't remove reaches the list, in order of names.
+- **The list.** It has one line for each passage that isn't both accepted and written, one for each name that wasn't compared, and last, one for each output that's recorded as not removed. Each line begins with the file's path. Exit code 1 after a review means that the system took the whole list without an error.
+  - Only tested: how the path is spelled, the line number, the rest of the wording, and that a lost list exits with 3.
+- **Exit code 0** after a review means that no name was set aside as not compared, and that each snapshot which differed was read again at the end and matched the output that was shown. The folders may still differ: files that matched at the start aren't read again, nor is the actual folder, and anything called .git is ignored.
+  - Only tested: the check that a deleted file is really gone, and that a finished review does exit with 0.
 
 **Checked on every run:** that the passages found in a file account for all of its differences, or else the program stops before it shows anything. The rule about exit code 0 also rests on a check, which is that last reading.
 
