@@ -1,5 +1,52 @@
 # Reviews
 
+## 2027-01-07, at 7ee7e1c
+I looked where the review below didn't, and found four more bugs. None loses a file. The code hasn't changed since that review, so its two bugs and its gaps still stand.
+
+### Bugs, worst first
+**1. Accepting an added line can glue it to the end of the line above.** It happens when several lines are added at the end of a JSON object, or of a file with no final line break.
+- **Input:** 300 snapshots hold the text on the left, and their outputs the text on the right, with a different token in each. Run `snapreview e a`, and press `a`, `w` and `q`.
+
+      {              {
+        "id": 1        "id": 1,
+      }                "token": "t0",
+                       "theme": "dark"
+                     }
+
+- **Right answer:** The theme gets a line of its own, and the token stays on the list. Or else the two lines are one passage. The output only adds lines and a comma, so no decision should join two lines.
+- **What it did:** The first group was `300× add “  "theme": "dark"”`. All 300 files were written with `"id": 1  "theme": "dark"` on one line, which is in neither version and isn't JSON. The line break and the comma went with each file's token, so rejecting the tokens leaves it that way.
+- It can also hit one member of a sound group. 300 files go from `owner: dave` to `theme: dark↵owner: dave`, and odd.snap from `owner: dave` to `owner: dave↵theme: dark↵error: boom`, all with no final line break. After `a`, `r`, `r`, `w` and `q`, odd.snap holds `owner: davetheme: dark↵`.
+- Removing lines does the same. From `"owner": "heidi",↵  "theme": "dark",↵  "token": "t0"` to just the owner, accepting the theme's removal wrote `"owner": "heidi"  "token": "t0"`.
+- In the first two cases an example on the screen showed the glued line, but there's no way to accept that line alone and get it right.
+
+**2. A decimal number is cut in two, and one stray file can respell a whole group.**
+- **Input:** 300 snapshots go from `[1.7]` to `[1.6, 1.7]`, and odd.snap from `[2.6]` to `[2.6, 1.6]`. Each ends with a line break. Run `snapreview e a`, and press `a`, `w` and `q`.
+- **Right answer:** NOTES.md says "A passage is made of whole words. A number such as 1.2.3 is one word". So there are two groups, `300× add “1.6, ”` and an odd `add “, 1.6”`. odd.snap is unchanged and listed, and the exit code is 1. Without odd.snap, the group is `add “1.6, ”`.
+- **What it did:** It made one group of 301, `add “.6, 1”`. It wrote all 301 files, listed nothing and exited with 0.
+
+**3. A write can take minutes to refuse deletions, if the review also has many new files.**
+- **Input:** e/old has проверка_формы_0.snap to проверка_формы_19999.snap, and a/new has 20,000 files with those names, each with different text. Run `snapreview e a`. While it's open, run `cp -r e/old a/old`, as tests that were still running might. Press `a` on the deleting group, and then `w`.
+- **Right answer:** The same refusals in a second or two. Without a/new, they take 1.5 s.
+- **What it did:** It took 111 s, and changed no file. With 10,000 of each it took 25 s. With 20,000 and names such as test_0.snap, it took 22 s.
+
+**4. Ctrl-C can exit with 1.**
+- **Input:** 10,000 snapshots go from `color` to `colour`. Run `snapreview e a` and press `a`. Send `wqd` in one piece, as typing ahead or a script does, and press Ctrl-C half a second later.
+- **Right answer:** README.md says "130 after Ctrl-C". That's what it gives if the three keys arrive one at a time.
+- **What it did:** The write stopped after 722 files and the list was right, but the exit code was 1, as for a review that ran to its end.
+
+### A known gap, for the owner to decide
+- **A signal only waits five seconds for a slow disk.** NOTES.md says that after a signal the file under way is finished and the list is still printed, and also that a killed write can leave a .snapreview- file. I held one disk call for 7 s and sent SIGTERM. The program stopped with no list, and often left such a file. With swapping refused as on NFS, the snapshot's own name could be gone, with both versions whole under .snapreview- names. Ctrl-C always printed the list, but could leave that file unwritten, once with a leftover. Should it wait longer, or should NOTES.md give the limit?
+
+### What I tried
+All of it was with the built program, on a pseudo-terminal or in tmux.
+- 3,000 reviews with a known answer: one edit and a stray change, in nine formats. I accepted the large groups and checked what was written. Also 756 tables of up to 3,000 rows, with one edit to every row and rows that come and go. Only bug 1 wrote a wrong file.
+- 1,140 runs with one disk call made to fail by strace, with and without `--failures-only`, some with swapping refused as on NFS. No file was lost or half written, and no difference went unlisted.
+- Unreadable and read-only files and folders on each side, with the program's right to override modes dropped. A limit on file size, 64 open files, 300 nested folders, names of 255 bytes and names like those of unfinished saves. A write kept a file's owner and extended attributes.
+- 23 shapes of large file, of up to 10 MB. Times grew in step with size, and the worst was 15 s, for 3 MB of random symbols.
+- Ctrl-Z with an edit before `fg`, mouse and terminal replies, keys behind the quit dialog, scrolling, invisible changes, and the option in each position.
+
+I didn't try real NFS or a disk that ignores case. I didn't check what README.md calls proved, since the issue left that out.
+
 ## 2027-01-06, at 5365a8b
 I found two bugs. Neither loses a file.
 
