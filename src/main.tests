@@ -8,7 +8,7 @@ import server/scenarios {
   run_command, start_command,
 }
 import ./changed_files { Versions }
-import ./samples { DiskKind, chunk_files, price_files }
+import ./samples { DiskKind, chunk_files, price_files, versions }
 
 fn with_snapshots(scene: fn()) {
   files = [
@@ -746,5 +746,51 @@ test "nothing is removed if Ctrl-C arrives together with q" with scenarios {
     process = start_review(failures_only)
     press(process, "aaw")
     expect finish(process, "q\x03") == 130 and outputs() == [1, 2]
+  })
+}
+
+// The files 0.snap to 11.snap. N stands for each one's number.
+fn dozen(before: Str, after: Str) -> List<Versions> {
+  List.filled_by(
+    12,
+    n => versions("{n}.snap", before.replace("N", "{n}"), after.replace("N", "{n}")),
+  )
+}
+
+fn all_hold(text: Str) -> Bool {
+  every n in 0..12 { read_file("e/{n}.snap") == text.replace("N", "{n}") }
+}
+
+const one_field = "\{\n  \"id\": 1\n}\n"
+const three_fields = "\{\n  \"id\": 1,\n  \"token\": \"tN\",\n  \"theme\": \"dark\"\n}\n"
+
+test "one of two new last fields gets a line of its own, and its comma" with scenarios {
+  with_versions(dozen(one_field, three_fields), () => {
+    process = start_review()
+    expect process.terminal_output().contains("12×")
+    if each(true, false) {
+      expect finish(process, "awq") == 1 and process.stdout().lines().size == 12
+      expect all_hold("\{\n  \"id\": 1,\n  \"theme\": \"dark\"\n}\n")
+    } else {
+      expect finish(process, "jawq") == 1
+      expect read_file("e/0.snap") == "\{\n  \"id\": 1,\n  \"token\": \"t0\"\n}\n"
+    }
+  })
+}
+
+test "one of two last fields is removed with its line and its comma" with scenarios {
+  before = "\{\n  \"owner\": \"heidi\",\n  \"theme\": \"dark\",\n  \"token\": \"tN\"\n}\n"
+  with_versions(dozen(before, "\{\n  \"owner\": \"heidi\"\n}\n"), () => {
+    process = start_review()
+    expect finish(process, "awq") == 1 and process.stdout().lines().size == 12
+    expect all_hold("\{\n  \"owner\": \"heidi\",\n  \"token\": \"tN\"\n}\n")
+  })
+}
+
+test "a line isn't glued to the end of a file that has no final line break" with scenarios {
+  odd = versions("odd.snap", "owner: dave", "owner: dave\ntheme: dark\nerror: boom")
+  with_versions(dozen("owner: dave", "theme: dark\nowner: dave") + [odd], () => {
+    expect finish(start_review(), "awq") == 1
+    expect all_hold("theme: dark\nowner: dave") and read_file("e/odd.snap") == "owner: dave"
   })
 }
