@@ -35,3 +35,79 @@ test "accepting everything gives the actual file, and nothing the expected one" 
     expect file.contents(List.filled(count, false)) == differing[i].expected
   }
 }
+
+// How the items of a list are written.
+table Layout | start: Str | separator: Str | end: Str {
+  object     | "\{\n"     | ",\n"          | "\n}\n"
+  crlf_list  | "[\r\n"    | ",\r\n"        | "\r\n]"
+  inner      | "[\n[\n"   | ",\n"          | "\n],\n[]\n]\n"
+  hugged     | "("        | ",\n"          | ")\n"
+  lines      | ""         | "\n"           | "\n"
+  unended    | ""         | "\n"           | ""
+  crlf_lines | ""         | "\r\n"         | ""
+}
+
+fn Layout.text(self, items: [Text]) -> Text { @start + items.join(@separator) + @end }
+
+// Returns what each choice of decisions would make of a file.
+fn outcomes(file: ChangedFile) -> List<Text> {
+  count = file.patch.passages.size
+  List.filled_by(1 << count, choice => {
+    file.patch.apply(List.filled_by(count, at => ((choice >> at) & 1) == 1)).utf8_lossy()
+  })
+}
+
+table Item | text: Str {
+  id       | "  \"id\": 1"
+  theme    | "  \"theme\": \"dark\""
+  token    | "  \"token\": \"t1\""
+  count    | "  \"count\": 1"
+  empty    | "  \{}"
+}
+
+// A file whose list is longer in one of its versions.
+type Growth { layout: Layout, first: Item, kept: List<Item>, more: List<Item>, is_removed: Bool }
+
+fn Growth.items(self) -> List<Text> {
+  [@first.text] + @kept.first_items(2).map(item => Text(item.text))
+}
+
+fn Growth.versions(self, name: Str) -> Versions {
+  short = @layout.text(@items())
+  long = @layout.text(@items() + @more.first_items(4).map(item => Text(item.text)))
+  if @is_removed { versions(name, long, short) } else { versions(name, short, long) }
+}
+
+test "whatever is decided about a list's last lines, it's still a list of whole items" (
+  growths: List<Growth>,
+) {
+  for file in compare_all(List.filled_by(growths.size, i => growths[i].versions("{i}"))) {
+    layout = growths[try file.name.to_int()].layout
+    for text in outcomes(file) {
+      expect text.starts_with(layout.start) and text.ends_with(layout.end)
+      for found in text[layout.start.size..text.size - layout.end.size].split_text(
+        layout.separator
+      ) {
+        expect Item.all.any(item => item.text == found)
+      }
+    }
+  }
+}
+
+// The other files have each change alone, so that nothing is joined into a phrase.
+test "that holds if the old last line is edited too, and each new line takes one decision" {
+  (first, old_last, c, d) = (` "a": 0`, ` "b": "old"`, ` "c": 1`, ` "d": "x"`)
+  last = each(old_last, ` "b": "new"`, ` "B": "old"`, ` "b": 2`)
+  layout = each(Layout.all.filter(found => found is not :hugged))  // Its lines aren't whole items.
+  endings: List<List<Text>> = [[c, d], [c], [d], []]
+  is_removed = each(false, true)
+  files = compare_all(List.filled_by(endings.size, i => {
+    (short, long) = (layout.text([first, old_last]), layout.text([first, last] + endings[i]))
+    if is_removed { versions("{i}", long, short) } else { versions("{i}", short, long) }
+  }))
+
+  wanted = Set.of(
+    endings.flat_map(added => [old_last, last].map(line => layout.text([first, line] + added)))
+  )
+  expect Set.of(outcomes(files[0])) == wanted
+}
