@@ -20,6 +20,7 @@
 13. With `--failures-only`, no snapshot that was there at the start is ever deleted.
 14. A file that has a passage on the list keeps its actual output.
 15. Without `--failures-only`, nothing in the actual folder changes.
+16. When whole lines are added or removed at the end of an object, a list or a file, no choice of decisions joins two lines.
 
 ## Other rules
 - A file that is only in the actual folder is a new snapshot, and accepting it creates it. One that is only in the expected folder has lost its output, and accepting that deletes it. With `--failures-only` it has passed instead.
@@ -33,6 +34,8 @@
 - A group's members make the same substitution byte for byte, indentation included. So a line that is added at two depths makes two groups.
 - A passage is made of whole words. A number such as 1.2.3 is one word, and an underscore separates words.
 - Neighboring changes, such as the words of a phrase or the lines of a block, are one passage if they usually occur together and neither ever occurs alone.
+- A line that's added or removed after a list's last item, or at the end of a file with no final line break, takes the comma and the line break that come before it. So it may be in another group than the same line in the middle of a list. An item of several lines that follows such a comma isn't divided, and nor are lines that are added inside a line, as when `{}` is filled.
+- If the old last line is edited too, and shares a word with a new line, that can be read as one line that was broken in two. Rule 16 doesn't cover those.
 - One edit can still make several groups: where it touches another change, where only punctuation parts two of its occurrences, where the lines that it adds or joins look like their neighbors, as closing tags do, and where it renames several words in a table whose rows repeat, and which also gains or loses rows.
 - A long word is quoted from shortly before the place where its two versions differ.
 - A binary file, which is one with a zero byte, is one passage. So is a new or a missing file. All missing files make one group.

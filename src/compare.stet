@@ -2,7 +2,7 @@
 import diff
 import ./matching
 import ./patch { Passage, Span, Substitution }
-import ./words
+import ./words { without_ending }
 
 // The one passage that replaces all of a text.
 pub fn whole(before: [u8], after: [u8]) -> Passage {
@@ -75,18 +75,27 @@ fn Finder.replace(edit self, removed: Size, added: Size) {
 
 // Compares the next part of the texts in the usual way, unless the other way changes fewer bytes.
 // That can only be so if the usual way removes something that it also adds.
-fn Finder.smaller_of(edit self, usual: fn(edit Finder), other: fn(edit Finder)) {
+fn Finder.smaller_of(
+  edit self,
+  usual: fn(edit Finder),
+  other: fn(edit Finder),
+  is_misreading: fn(Finder, Finder) -> Bool = never_misreads,
+) {
   var best = @fork()
   usual(edit best)
   if best.adds_what_it_removes() {
     var rival = @fork()
     other(edit rival)
-    if rival.changed_bytes() < best.changed_bytes() { best = rival }
+    if rival.changed_bytes() < best.changed_bytes() and not is_misreading(rival, best) {
+      best = rival
+    }
   }
 
   (@before_at, @after_at) = (best.before_at, best.after_at)
   @found.extend(best.found)
 }
+
+fn never_misreads(_rival: Finder, _usual: Finder) -> Bool { false }
 
 // Starts at the same place, with nothing found.
 fn Finder.fork(self) -> Finder {
@@ -97,10 +106,31 @@ fn Finder.changed_bytes(self) -> Int {
   @found.sum(passage => passage.before.size() + passage.after.size())
 }
 
+fn Finder.removed_words(self) -> Int {
+  @found.sum(passage => tokens_in(@before, passage.before).count(token => words.has_word(token)))
+}
+
 fn Finder.adds_what_it_removes(self) -> Bool {
   var removed = Set<[u8]>()
   for passage in @found { removed.extend(tokens_in(@before, passage.before)) }
   @found.any(passage => tokens_in(@after, passage.after).any(token => removed.has(token)))
+}
+
+// Whether one change has the start of a line, and another has more of it. Deciding them differently
+// would put that part on the line above. Changes of spacing alone don't count.
+fn Finder.mixes_lines(self) -> Bool {
+  var is_in_new_line = false, end: Size = 0
+  for passage in @found {
+    if @before[end..passage.before.start].has('\n') { is_in_new_line = false }
+    end = passage.before.end
+    text =
+      concat([@before[passage.before.start..end], @after[passage.after.start..passage.after.end]])
+    if text.trim().is_empty() { continue }
+    if is_in_new_line { return true }
+    is_in_new_line = text.has('\n')
+  }
+
+  false
 }
 
 // A run of blanks counts as one, since a part of it can be kept.
@@ -147,15 +177,22 @@ fn Finder.compare_pairs(
   between: fn(edit Finder, [[u8]], [[u8]]),
 ) {
   var next_before: Size = 0, next_after: Size = 0
-  for (i, j) in pairs {
+  for at, (i, j) in pairs {
     between(edit self, before[next_before..i], after[next_after..j])
+    (next_before, next_after) = (i + 1, j + 1)
     if before[i] == after[j] {
       @keep(before[i].size)
+      continue
+    }
+
+    (before_end, after_end) = pairs.get(at + 1) else (before.size, after.size)
+    (removed, added) = (before[i..before_end], after[j..after_end])
+    if gains_separator(removed, added) or gains_separator(added, removed) {
+      @compare_last_item(removed, added)
+      (next_before, next_after) = (before_end, after_end)
     } else {
       @compare_words(words.tokens(before[i]), words.tokens(after[j]))
     }
-
-    (next_before, next_after) = (i + 1, j + 1)
   }
 
   between(edit self, before[next_before..], after[next_after..])
@@ -176,18 +213,22 @@ fn Finder.compare_block(edit self, removed: [[u8]], added: [[u8]]) {
     return @replace(total_size(removed), total_size(added))
   }
 
-  if gains_items(removed, added) or gains_items(added, removed) {
-    kept = min(removed[0].size, added[0].size)
-    ending = line_ending_size(removed[0])
-    @keep(kept - ending)
-    @replace(total_size(removed) - kept, total_size(added) - kept)
-    return @keep(ending)
+  if only_gains_items(removed, added) or only_gains_items(added, removed) {
+    return @compare_last_item(removed, added)
   }
 
-  // If lines were broken or joined, there are no pairs to find.
+  last = min(removed.size, added.size) - 1
+  (old_tail, new_tail) = (removed[last..], added[last..])
+  ends_list = gains_separator(old_tail, new_tail) or gains_separator(new_tail, old_tail)
+
+  // If lines were broken or joined, there are no pairs to find. But lines that were added or
+  // removed can look that way too, by sharing a quote or a space with an edit above them.
   @smaller_of(
     (edit finder) => finder.compare_in_pairs(removed, added),
     (edit finder) => finder.compare_words(tokens_of(removed), tokens_of(added)),
+    is_misreading: (by_words, in_pairs) => removed.size != added.size
+      and by_words.mixes_lines()
+      and (ends_list or by_words.removed_words() >= in_pairs.removed_words()),
   )
 }
 
@@ -214,18 +255,40 @@ fn Finder.pair_in_order(edit self, removed: [[u8]], added: [[u8]]) {
   )
 }
 
-fn line_ending_size(line: [u8]) -> Size {
-  if line.ends_with("\r\n") { 2 } else if line.ends_with("\n") { 1 } else { 0 }
+fn has_comma(line: [u8]) -> Bool { without_ending(line).ends_with(",") }
+
+// Whether the last line of a list or a file has gained a comma or a line break, because more lines
+// now follow it. It may have been edited too.
+fn gains_separator(fewer: [[u8]], more: [[u8]]) -> Bool {
+  ([line], [first, .., last]) = (fewer, more) else return false
+  not line.ends_with("\n") or (has_comma(first) and not has_comma(line) and not has_comma(last))
 }
 
-// Whether the last item of a list has gained a comma because more items now follow it. The comma
-// and those items are one change, since neither makes sense alone.
-fn gains_items(fewer: [[u8]], more: [[u8]]) -> Bool {
-  [line] = fewer else return false
-  item_end = line.size - line_ending_size(line)
-  more.size > 1
-    and more[0] == concat([line[..item_end], ",", line[item_end..]])
-    and line_ending_size(more[more.size - 1]) == line_ending_size(line)
+// Whether that's so of a line that hasn't been edited.
+fn only_gains_items(fewer: [[u8]], more: [[u8]]) -> Bool {
+  ([line], [first, _, ..]) = (fewer, more) else return false
+  without_ending(first) == line or without_ending(first) == concat([without_ending(line), ","])
+}
+
+// Takes such a line, and on the other side, that line and those that follow it. They and the
+// separator before them are one change, since neither makes sense alone.
+fn Finder.compare_last_item(edit self, removed: [[u8]], added: [[u8]]) {
+  (old_item, old_rest, old_ending) = split_last_item(removed, added[0])
+  (new_item, new_rest, new_ending) = split_last_item(added, removed[0])
+  @compare_words(words.tokens(old_item), words.tokens(new_item))
+  @replace(old_rest, new_rest)
+  @compare_words(words.tokens(old_ending), words.tokens(new_ending))
+}
+
+// Returns the first line without its separator, the size of what follows that, and the last ending.
+fn split_last_item(block: [[u8]], partner: [u8]) -> ([u8], Size, [u8]) {
+  from block
+
+  var item = without_ending(block[0])
+  if block.size > 1 and has_comma(item) and not has_comma(partner) { item = item[..item.size - 1] }
+  last = block[block.size - 1]
+  ending = last[without_ending(last).size..]
+  (item, total_size(block) - item.size - ending.size, ending)
 }
 
 fn Finder.compare_words(edit self, before: [[u8]], after: [[u8]]) {

@@ -67,21 +67,32 @@ fn cut(patch: Patch, edit census: Census) -> List<Piece> {
 
 // Cuts an insertion or a deletion into lines, and leaves a replacement whole.
 fn lines_of(patch: Patch, passage: Passage) -> List<Passage> {
+  starts_line = is_line_start(patch.before, passage.before.start)
+    and is_line_start(patch.after, passage.after.start)
   if passage.before.size() == 0 {
-    line_spans(patch.after, passage.after).map(line => Passage { ..passage, after: line })
+    line_spans(patch.after, passage.after, starts_line)
+      .map(line => Passage { ..passage, after: line })
   } else if passage.after.size() == 0 {
-    line_spans(patch.before, passage.before).map(line => Passage { ..passage, before: line })
+    line_spans(patch.before, passage.before, starts_line)
+      .map(line => Passage { ..passage, before: line })
   } else {
     [passage]
   }
 }
 
+fn is_line_start(text: [u8], at: Size) -> Bool { at == 0 or text[at - 1] == '\n' }
+
+// Any of the spans may be accepted without the others, so each has to begin as the block does:
+// at the start of a line, or else with the separator that ends the line above.
+//
 // A line with no word, such as a closing brace, stays with a neighbor. By itself it would be
 // grouped with the braces of unrelated blocks.
-fn line_spans(text: [u8], block: Span) -> List<Span> {
+fn line_spans(text: [u8], block: Span, starts_line: Bool) -> List<Span> {
+  contents = text[block.start..block.end]
+  sizes = if starts_line { line_ends(contents) } else { item_ends(contents, text[block.end..]) }
   var spans = List<Span>(), start = block.start, at = block.start, has_seen_word = false
-  while at < block.end {
-    end = if text[at..block.end].find('\n') is some(size) { at + size + 1 } else { block.end }
+  for size in sizes + [contents.size] {
+    end = block.start + size
     if words.has_word(text[at..end]) {
       if has_seen_word {
         spans.push(Span { start, end: at })
@@ -96,6 +107,40 @@ fn line_spans(text: [u8], block: Span) -> List<Span> {
 
   spans.push(Span { start, end: block.end })
   spans
+}
+
+// The place after each line break.
+fn line_ends(block: [u8]) -> List<Size> {
+  var ends = List<Size>()
+  for at, byte in block {
+    if byte == '\n' { ends.push(at + 1) }
+  }
+
+  ends
+}
+
+// The place before each separator, if the block begins with one. That's a line ending, with or
+// without a comma. A comma only counts between lines of one indent, so a nested item stays whole.
+fn item_ends(block: [u8], later: [u8]) -> List<Size> {
+  (first_line, some(items)) = block.cut('\n') else return []
+  if first_line is not ([] | ['\r'] | [','] | [',', '\r']) or not ends_with_item(block, later) {
+    return []
+  }
+
+  line_ends(block).filter_map(next => {
+    end = words.without_ending(block[..next]).size
+    if not block.starts_with(",") { return end }
+    is_between_items = block[end - 1] == ',' and words.indent(block[next..]) == words.indent(items)
+    if is_between_items { end - 1 } else { none }
+  })
+}
+
+// Whether what follows a block on its last line could follow any of its lines. It can if it's
+// nothing, or is punctuation that comes after an item, as a comma or a bracket may.
+fn ends_with_item(block: [u8], later: [u8]) -> Bool {
+  (trail, _) = later.cut('\n')
+  (_, last_line) = block.cut_last('\n')
+  trail.trim().is_empty() or (words.has_word(last_line else block) and not words.has_word(trail))
 }
 
 fn count_links(patch: Patch, pieces: [Piece], edit census: Census) {

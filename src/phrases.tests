@@ -55,3 +55,11 @@ test "regrouping keeps every difference" (files: List<(List<Fragment>, List<Frag
     expect patch.apply(List.filled(patch.passages.size, true)) == text_of(files[i].1)
   }
 }
+
+test "a nested last item stays whole, and so do lines that are added inside a line" {
+  nested = ",\n b: [\n  x,\n  y\n ]"
+  expect regrouped([("[\n a\n]", "[\n a{nested},\n c\n]"), ("[\n a\n]", "[\n a,\n c\n]")])
+    == [">{nested}|>,\n c", ">,\n c"]
+  expect regrouped([("[]", "[\n b,\n c\n]"), ("[]", "[\n b,\n d\n]"), ("[]", "[\n b,\n e\n]")])
+    == [">\n b,\n c\n", ">\n b,\n d\n", ">\n b,\n e\n"]
+}

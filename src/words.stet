@@ -64,6 +64,12 @@ pub fn has_word(text: [u8]) -> Bool {
 
 pub fn is_blank(byte: u8) -> Bool { blank.has(byte) }
 
+pub fn indent(line: [u8]) -> [u8] { line[..line.skip(0, blank)] }
+
+pub fn without_ending(line: [u8]) -> [u8] {
+  line.strip_suffix("\r\n") else line.strip_suffix("\n") else line
+}
+
 fn split(text: Str) -> Text { tokens(text).map(token => token.utf8_lossy()).join("|") }
 
 expect split("user_id:  42px, v1.20.3.\r\n") == "user|_|id|:|  |42px|,| |v1.20.3|.|\r\n"
