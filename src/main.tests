@@ -794,3 +794,30 @@ test "a line isn't glued to the end of a file that has no final line break" with
     expect all_hold("theme: dark\nowner: dave") and read_file("e/odd.snap") == "owner: dave"
   })
 }
+
+// Accepts the first of two groups, and expects the change in odd.snap to be the second.
+fn check_stray(usual: (Str, Str), stray: (Str, Str), rows: [Str]) {
+  with_versions(dozen(usual.0, usual.1) + [versions("odd.snap", stray.0, stray.1)], () => {
+    process = start_review()
+    for text in ["Group 1 of 2", " odd "] + rows { expect process.terminal_output().contains(text) }
+    expect finish(process, "awq") == 1 and all_hold(usual.1) and read_file("e/odd.snap") == stray.0
+    expect process.stdout().lines().size == 1 and process.stdout().starts_with("e/odd.snap:1: ")
+  })
+}
+
+test "two words that change in the same mark are two groups" with scenarios {
+  (usual, stray) = each(
+    (("लिखीए\n", "लिखिए\n"), ("चीता\n", "चिता\n")),
+    (("ไม้\n", "ไม่\n"), ("ข้าว\n", "ข่าว\n")),
+    (("cafe\u{301}\n", "cafe\u{300}\n"), ("pre\u{301}\n", "pre\u{300}\n")),
+  )
+  check_stray(usual, stray, [])
+}
+
+test "a word that changes on both sides of a mark is one group" with scenarios {
+  with_versions(dozen("मिटाना\n", "दिखाना\n"), () => {
+    process = start_review()
+    expect process.terminal_output().contains("Group 1 of 1")
+    expect finish(process, "awq") == 0 and all_hold("दिखाना\n")
+  })
+}
