@@ -111,3 +111,66 @@ test "that holds if the old last line is edited too, and each new line takes one
   )
   expect Set.of(outcomes(files[0])) == wanted
 }
+
+// Whole words, each of which has a likeness to another.
+table Whole   | text: Str {
+  acute       | "cafe\u{301}s"
+  grave       | "cafe\u{300}s"
+  two_accents | "cafe\u{301}\u{323}s"
+  cheetah     | "चीता"
+  pyre        | "चिता"
+  rice        | "ข้าว"
+  news        | "ข่าว"
+  manipuri    | "ꯃꯤꯇꯩ"
+  meitei      | "ꯃꯩꯇꯩ"
+  ka          | "か"
+  ga          | "か\u{3099}"
+  one         | "1"
+  keycap      | "1\u{fe0f}\u{20e3}"
+  hindi_12    | "१२"
+  hindi_13    | "१३"
+}
+
+table Between | text: Str {
+  space       | " "
+  comma       | ", "
+  dash        | "-"
+  newline     | "\n"
+}
+
+// A text, and the places in it that are inside a word.
+type Sentence { text: Text = "", inside: Set<Int> = Set() }
+
+fn sentence(parts: [(Whole, Between)]) -> Sentence {
+  var found = Sentence {}
+  for (word, between) in parts {
+    for at in 1..word.text.size { found.inside.add(found.text.size + at) }
+    found.text.add(word.text + between.text)
+  }
+
+  found
+}
+
+// Reviews one file among `others`.
+fn check_whole_words(before: Sentence, after: Sentence, take others: List<Versions>) {
+  if before.text == after.text { return }
+  for passage in compare_all([versions("", before.text, after.text)] + others)[0].patch.passages {
+    expect not before.inside.has(passage.before.start) and not before.inside.has(passage.before.end)
+    expect not after.inside.has(passage.after.start) and not after.inside.has(passage.after.end)
+  }
+}
+
+test "any two words differ as wholes" {
+  for before in Whole.all {
+    for after in Whole.all {
+      check_whole_words(sentence([(before, :newline)]), sentence([(after, :newline)]), [])
+    }
+  }
+}
+
+test "no passage begins or ends inside a word" (
+  before: List<(Whole, Between)>,
+  after: List<(Whole, Between)>,
+) {
+  check_whole_words(sentence(before), sentence(after), [])
+}
