@@ -21,6 +21,7 @@
 14. A file that has a passage on the list keeps its actual output.
 15. Without `--failures-only`, nothing in the actual folder changes.
 16. When whole lines are added or removed at the end of an object, a list or a file, no choice of decisions joins two lines.
+17. No passage begins or ends inside a word or a number, in either version, whatever other files are in the review.
 
 ## Other rules
 - A file that is only in the actual folder is a new snapshot, and accepting it creates it. One that is only in the expected folder has lost its output, and accepting that deletes it. With `--failures-only` it has passed instead.
@@ -32,7 +33,7 @@
 - If Ctrl-C or a signal comes after `q`, the removal that's under way is finished, the rest are listed as "not removed: interrupted", and the exit code is that of Ctrl-C or the signal.
 - Exit code 0 doesn't cover a file that matched at the start and was edited later.
 - A group's members make the same substitution byte for byte, indentation included. So a line that is added at two depths makes two groups.
-- A passage is made of whole words. A number such as 1.2.3 is one word, and an underscore separates words.
+- A word is a run of letters and digits, in any script, each with the combining marks that follow it. A number such as 1.2.3 is one word. Any other character separates words, even an underscore or a zero-width joiner. In Chinese, Japanese and Yi, each character is a word, with its marks.
 - Neighboring changes, such as the words of a phrase or the lines of a block, are one passage if they usually occur together and neither ever occurs alone.
 - A line that's added or removed after a list's last item, or at the end of a file with no final line break, takes the comma and the line break that come before it. So it may be in another group than the same line in the middle of a list. An item of several lines that follows such a comma isn't divided, and nor are lines that are added inside a line, as when `{}` is filled.
 - If the old last line is edited too, and shares a word with a new line, that can be read as one line that was broken in two. Rule 16 doesn't cover those.

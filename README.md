@@ -88,6 +88,7 @@ The rules about changing files share two gaps. They're proved of what the progra
 
 **Limits.**
 - A stray change can fit a pattern. A wrong total that's 3 too high joins the line numbers in `numbers +3`, and is accepted with them. A family's second example has its rarest surroundings, and Enter lists all of its groups.
+- Thai has no spaces between words, so a whole run of it is one word. The same edit in two different runs makes two groups.
 - The path to one folder can't go through a link that's inside the other.
 - On a disk that can't swap two files in one step, such as NFS, a crash or a disk fault may leave a snapshot only under a .snapreview- name, whole, which the next run lists. The name is empty for an instant there, so a program that appends to it just then starts a new file, which is kept in place of the old one.
 - If the disk has no hard links either, and no rename that refuses to replace a file, as with some shared folders, a name is seen to be free and is then taken, so an edit that's saved between those two steps is lost.

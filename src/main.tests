@@ -3,6 +3,7 @@ import file_details
 import io
 import sim
 import tasks
+import extra/tui
 import server/scenarios {
   main_host, write_file, CommandResult, HostProcess, becomes_true, read_file, remove_file,
   run_command, start_command,
@@ -799,7 +800,10 @@ test "a line isn't glued to the end of a file that has no final line break" with
 fn check_stray(usual: (Str, Str), stray: (Str, Str), rows: [Str]) {
   with_versions(dozen(usual.0, usual.1) + [versions("odd.snap", stray.0, stray.1)], () => {
     process = start_review()
-    for text in ["Group 1 of 2", " odd "] + rows { expect process.terminal_output().contains(text) }
+    var pane = tui.Pane.new(80, 24, 0)
+    _ = pane.push(process.terminal_output().bytes)
+    for text in ["Group 1 of 2", " odd "] + rows { expect pane.frame(0).text().contains(text) }
+
     expect finish(process, "awq") == 1 and all_hold(usual.1) and read_file("e/odd.snap") == stray.0
     expect process.stdout().lines().size == 1 and process.stdout().starts_with("e/odd.snap:1: ")
   })

@@ -4,10 +4,9 @@ import unicode
 const blank = ascii_set(" \t")
 const color_code_parameter = ascii_set("0123456789;")
 
-// From here on come Chinese and Japanese, which put no spaces between words, and then Korean, which
-// does.
+// Chinese, Japanese and Yi, which put no spaces between words.
 const first_unspaced = 0x2e80
-const first_hangul = 0xac00
+const last_unspaced = 0xa4cf
 
 // Returns tokens that cover the text. A token is a word or a number such as 1.2.3, a run of blanks,
 // a line ending, a terminal's color code, or any other single character.
@@ -30,27 +29,46 @@ fn token_end(text: [u8], start: Size) -> Size {
     if text.get(last) == 'm' { return last + 1 }
   }
 
-  var end = start
-  while text.decode_char(end) is some((char, size)) {
-    if not (is_spelled_out(char) or (end > start and is_decimal_point(text, end))) {
-      return if end == start { start + size } else { end }
-    }
+  (first, first_size) = text.decode_char(start) else return start + 1
+  var end = start + first_size
+  if not is_word_char(first) { return end }
 
+  may_go_on = is_spelled_out(first)
+  while text.decode_char(end) is some((char, size))
+      and ((may_go_on and (is_spelled_out(char) or is_decimal_point(text, end))) or is_mark(char)) {
     end += size
   }
 
-  max(end, start + 1)
+  end
 }
 
-fn is_word_char(char: Char) -> Bool { char.is_digit() or unicode.is_letter(char) }
+fn is_word_char(char: Char) -> Bool { unicode.is_letter(char) or unicode.is_digit(char) }
+
+// A vowel sign, a tone mark or an accent, which belongs with the letter or digit before it.
+fn is_mark(char: Char) -> Bool {
+  unicode.category(char) is :nonspacing_mark | :spacing_mark | :enclosing_mark
+}
 
 // Whether a character makes one word with its neighbors, and isn't a word by itself.
 fn is_spelled_out(char: Char) -> Bool {
-  is_word_char(char) and not first_unspaced <= Int(char) < first_hangul
+  is_word_char(char) and not first_unspaced <= Int(char) <= last_unspaced
 }
 
 fn is_decimal_point(text: [u8], at: Size) -> Bool {
-  text[at] == '.' and text[at - 1].is_digit() and text.get(at + 1) is some('0'..='9')
+  text[at] == '.'
+    and text.decode_char(at + 1) is some((next, _))
+    and unicode.is_digit(next)
+    and ends_with_digit(text[..at])
+}
+
+fn ends_with_digit(text: [u8]) -> Bool {
+  for at in reverse 0..text.size {
+    if text.decode_char(at) is some((char, _)) and not is_mark(char) {
+      return unicode.is_digit(char)
+    }
+  }
+
+  false
 }
 
 // Whether there is anything here but spacing and punctuation.
@@ -74,6 +92,7 @@ fn split(text: Str) -> Text { tokens(text).map(token => token.utf8_lossy()).join
 
 expect split("user_id:  42px, v1.20.3.\r\n") == "user|_|id|:|  |42px|,| |v1.20.3|.|\r\n"
 expect split("\x1b[1;31mcafé’s 東京") == "\x1b[1;31m|café|’|s| |東|京"
+expect split("चीता १.५ か\u{3099}a -\u{301}a") == "चीता| |१.५| |か\u{3099}|a| |-|\u{301}|a"
 expect has_word("— é") and not has_word("},\n — ")
 
 test "tokens cover any bytes" (text: List<u8>) { expect concat(tokens(text)) == text }
