@@ -825,3 +825,9 @@ test "a word that changes on both sides of a mark is one group" with scenarios {
     expect finish(process, "awq") == 0 and all_hold("दिखाना\n")
   })
 }
+
+test "a decimal number isn't cut to make a stray change like the rest" with scenarios {
+  check_stray(("[1.7]\n", "[1.6, 1.7]\n"), ("[2.6]\n", "[2.6, 1.6]\n"), [
+    "12× add “1.6, ”", " 1× add “, 1.6”",
+  ])
+}
