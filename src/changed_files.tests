@@ -113,22 +113,28 @@ test "that holds if the old last line is edited too, and each new line takes one
 }
 
 // Whole words, each of which has a likeness to another.
-table Whole   | text: Str {
-  acute       | "cafe\u{301}s"
-  grave       | "cafe\u{300}s"
-  two_accents | "cafe\u{301}\u{323}s"
-  cheetah     | "चीता"
-  pyre        | "चिता"
-  rice        | "ข้าว"
-  news        | "ข่าว"
-  manipuri    | "ꯃꯤꯇꯩ"
-  meitei      | "ꯃꯩꯇꯩ"
-  ka          | "か"
-  ga          | "か\u{3099}"
-  one         | "1"
-  keycap      | "1\u{fe0f}\u{20e3}"
-  hindi_12    | "१२"
-  hindi_13    | "१३"
+table Whole    | text: Str {
+  acute        | "cafe\u{301}s"
+  grave        | "cafe\u{300}s"
+  two_accents  | "cafe\u{301}\u{323}s"
+  cheetah      | "चीता"
+  pyre         | "चिता"
+  rice         | "ข้าว"
+  news         | "ข่าว"
+  manipuri     | "ꯃꯤꯇꯩ"
+  meitei       | "ꯃꯩꯇꯩ"
+  ka           | "か"
+  ga           | "か\u{3099}"
+  one          | "1"
+  keycap       | "1\u{fe0f}\u{20e3}"
+  hindi_12     | "१२"
+  one_six      | "1.6"
+  one_seven    | "1.7"
+  two_six      | "2.6"
+  version      | "v1.6.1"
+  hindi_point  | "१.२"
+  marked_point | "1\u{301}.6"
+  hindi_13     | "१३"
 }
 
 table Between | text: Str {
@@ -173,4 +179,39 @@ test "no passage begins or ends inside a word" (
   after: List<(Whole, Between)>,
 ) {
   check_whole_words(sentence(before), sentence(after), [])
+}
+
+// Other files that add or remove each stretch of `long` which could make up the difference in size.
+// Whichever of those begin or end inside a word get the most votes.
+fn rivals(short: Sentence, long: Sentence, is_removed: Bool) -> List<Versions> {
+  size = long.text.size - short.text.size
+  var files = List<Versions>()
+  for start in 0..=short.text.size {
+    stretch = long.text.bytes[start..start + size].utf8() else continue
+    if not long.inside.has(start) and not long.inside.has(start + size) { continue }
+    (without, with_it) = ("<>", "<{stretch}>")
+    files.push(
+      if is_removed {
+        versions("{start}", with_it, without)
+      } else {
+        versions("{start}", without, with_it)
+      }
+    )
+  }
+
+  files
+}
+
+test "that holds of an added or removed word, whatever the other files add or remove" {
+  (between, is_first, is_removed) = (each(Between.all), each(false, true), each(false, true))
+  for kept in Whole.all {
+    for new in Whole.all {
+      short = sentence([(kept, between)])
+      long = sentence(
+        if is_first { [(new, between), (kept, between)] } else { [(kept, between), (new, between)] }
+      )
+      (before, after) = if is_removed { (long, short) } else { (short, long) }
+      check_whole_words(before, after, rivals(short, long, is_removed))
+    }
+  }
 }
