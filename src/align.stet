@@ -161,11 +161,11 @@ fn placements(patch: Patch, passages: [Passage], index: Size) -> Map<Substitutio
   while right < room_right and text[span.start + right] == text[span.end + right] { right += 1 }
 
   for by in -left..=right {
-    if by != 0 and (splits_word(text, span.start + by) or splits_word(text, span.end + by)) {
+    place = Passage { before: moved(passage.before, by), after: moved(passage.after, by) }
+    if by != 0 and (cuts_word(patch.before, place.before) or cuts_word(patch.after, place.after)) {
       continue
     }
 
-    place = Passage { before: moved(passage.before, by), after: moved(passage.after, by) }
     way = patch.substitution_of(place)
     if by == 0 or not ways.has(way) { ways[way] = place }
   }
@@ -175,10 +175,6 @@ fn placements(patch: Patch, passages: [Passage], index: Size) -> Map<Substitutio
 
 fn moved(span: Span, by: Int) -> Span { Span { start: span.start + by, end: span.end + by } }
 
-// Whether a cut here may be inside a word, a character or a CR LF.
-fn splits_word(text: [u8], at: Size) -> Bool {
-  0 < at < text.size
-    and ((is_word_byte(text[at - 1]) and is_word_byte(text[at])) or text[at - 1] == '\r')
+fn cuts_word(text: [u8], span: Span) -> Bool {
+  words.may_be_inside(text, span.start) or words.may_be_inside(text, span.end)
 }
-
-fn is_word_byte(byte: u8) -> Bool { byte.is_letter() or byte.is_digit() or byte >= 0x80 }

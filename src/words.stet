@@ -71,6 +71,17 @@ fn ends_with_digit(text: [u8]) -> Bool {
   false
 }
 
+// Whether a cut here may be inside a word, a number, a character or a CR LF.
+pub fn may_be_inside(text: [u8], at: Size) -> Bool {
+  0 < at < text.size
+    and ((is_word_byte(text[at - 1]) and is_word_byte(text[at]))
+      or is_decimal_point(text, at - 1)
+      or is_decimal_point(text, at)
+      or text[at - 1] == '\r')
+}
+
+fn is_word_byte(byte: u8) -> Bool { byte.is_letter() or byte.is_digit() or byte >= 0x80 }
+
 // Whether there is anything here but spacing and punctuation.
 pub fn has_word(text: [u8]) -> Bool {
   for at in 0..text.size {
