@@ -90,7 +90,6 @@ fn remove_output(name: Str, approved: [u8], expected: Path, actual: Path) {
   })
 }
 
-// `recheck.holds` could tell this too, but it would list the folder for each file that's there.
 fn is_gone(actual: Path, name: Str) -> Bool {
   (io.Folder.open_to_read(actual).stat(name) is none) catch e { e.reason is :missing }
 }

@@ -6,8 +6,22 @@ import ./changed_files { ChangedFile }
 
 pub type Refusal = appeared | unchecked
 
+// The names of a review's new files, by a key that's the same however a name is spelled.
+pub type NewNames { by_key: Map<Text, List<Text>> }
+
+pub fn NewNames.of(shown: [ChangedFile]) -> NewNames {
+  var by_key = Map<Text, List<Text>>()
+  for file in shown {
+    if file.kind is :new {
+      by_key.get_or_insert(unicode.name_key(file.name), []).push(file.name)
+    }
+  }
+
+  NewNames { by_key }
+}
+
 // Fails unless the actual folder is there, and has no output under this name.
-pub fn rule_out(actual: Path, name: Str, shown: [ChangedFile]) {
+pub fn rule_out(actual: Path, name: Str, new_names: NewNames) {
   claim if succeeds {
     any Folder.open_to_read(path) returned folder {
       path == actual
@@ -21,7 +35,7 @@ pub fn rule_out(actual: Path, name: Str, shown: [ChangedFile]) {
 
   has_output = {
     folder = Folder.open_to_read(actual)
-    folder.stat(name) is some(found) and not is_respelled(folder, name, found, shown)
+    folder.stat(name) is some(found) and not is_respelled(folder, name, found, new_names)
   } catch _ {
     fail Refusal.unchecked
   }
@@ -30,12 +44,7 @@ pub fn rule_out(actual: Path, name: Str, shown: [ChangedFile]) {
 }
 
 // On a disk that ignores case, a snapshot's old name also finds the new file that it's renamed to.
-fn is_respelled(folder: Folder, name: Str, found: io.Stat, shown: [ChangedFile]) -> Bool {
-  key = unicode.name_key(name)
-  for file in shown {
-    if file.kind is not :new or unicode.name_key(file.name) != key { continue }
-    if folder.stat(file.name) is some(other) and other.is_same_file(found) { return true }
-  }
-
-  false
+fn is_respelled(folder: Folder, name: Str, found: io.Stat, new_names: NewNames) -> Bool {
+  spellings = new_names.by_key.get(unicode.name_key(name)) else return false
+  spellings.any(spelling => folder.stat(spelling) is some(other) and other.is_same_file(found))
 }

@@ -65,7 +65,7 @@ fn read_folders(expected: Path, actual: Path, failures_only: Bool) -> folders.Sc
 fn run_on_screen(edit app: App, failures_only: Bool) -> ui.Ending {
   claim identical(app.review.comparison, (old app).review.comparison)
   claim before io.Folder.open_to_edit(path) { failures_only or path == (old app).expected_folder }
-  claim before writing.write_file(reviewed, _, _, _) {
+  claim before writing.write_file(reviewed, _, _, _, _) {
     identical(reviewed.comparison, (old app).review.comparison)
   }
 
@@ -118,7 +118,7 @@ fn run(options: Options) -> u8 {
   }
 
   // With it, no write is given a snapshot that it could delete for having no output.
-  claim before writing.write_file(reviewed, _, _, _) {
+  claim before writing.write_file(reviewed, _, _, _, _) {
     not options.failures_only
       or every shown in reviewed.comparison.files { shown.kind is not :missing }
   }

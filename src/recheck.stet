@@ -21,47 +21,65 @@ pub fn changed_files(review: Review, expected: Path) -> List<Skipped> {
     }
   }
 
-  var found = List<Skipped>()
+  var found = List<Skipped>(), listings = Listings {}
   for file, shown in review.comparison.files {
-    if review.needs_writing(file) or holds(expected, shown.name, review.last_known(file)) {
-      continue
+    if review.needs_writing(file) { continue }
+    is_as_known = if review.last_known(file) is some(contents) {
+      holds(expected, shown.name, contents)
+    } else {
+      is_absent(expected, shown.name, edit listings)
     }
 
-    found.push(Skipped { name: shown.name, reason: "changed during the review" })
+    if not is_as_known {
+      found.push(Skipped { name: shown.name, reason: "changed during the review" })
+    }
   }
 
   found
 }
 
-// Whether this file has been read again, and found to hold these contents.
+// Whether this file has been read again, and found to hold these contents. None stands for no file.
 pub spec fn was_found(folder: Path, name: Str, contents: [u8]?) -> Bool {
-  any holds(asked_folder, asked_name, asked_contents) returned true {
-    asked_folder == folder and asked_name == name and asked_contents == contents
+  if contents is some(bytes) {
+    any holds(asked_folder, asked_name, asked_bytes) returned true {
+      asked_folder == folder and asked_name == name and asked_bytes == bytes
+    }
+  } else {
+    any is_absent(asked_folder, asked_name, _) returned true {
+      asked_folder == folder and asked_name == name
+    }
   }
 }
 
-// None stands for no file. A file that can't be read doesn't count as holding anything.
-pub fn holds(folder: Path, name: Str, contents: [u8]?) -> Bool {
-  claim if result and contents is some(bytes) {
-    any Folder.read(_, path, _) returned found { path == name and found == bytes }
+// A file that can't be read doesn't count as holding anything.
+pub fn holds(folder: Path, name: Str, contents: [u8]) -> Bool {
+  claim if result {
+    any Folder.read(_, path, _) returned found { path == name and found == contents }
   }
 
-  {
-    opened = Folder.open_to_read(folder)
-    if contents is some(bytes) { opened.read(name) == bytes } else { is_absent(opened, name) }
-  } catch e {
-    contents is none and e.reason is :missing
-  }
+  (Folder.open_to_read(folder).read(name) == contents) catch _ { false }
 }
 
 // On a disk that ignores case, another spelling of the name may exist, as it does after a rename.
-fn is_absent(folder: Folder, name: Str) -> Bool {
-  if folder.stat(name) is none { return true }
+fn is_absent(folder: Path, name: Str, edit listings: Listings) -> Bool {
+  {
+    opened = Folder.open_to_read(folder)
+    opened.stat(name) is none or not listings.has(opened, name)
+  } catch e {
+    e.reason is :missing
+  }
+}
+
+// The names in each subfolder, as they're spelled on the disk. Each is listed just once.
+type Listings { by_parent: Map<Text, Set<Text>> = Map() }
+
+fn Listings.has(edit self, folder: Folder, name: Str) -> Bool {
   (parent, own_name) = if name.cut_last('/') is (first, some(last)) {
     (first, last)
   } else {
     ("", name)
   }
 
-  not folder.list_names(parent).has(own_name)
+  if not @by_parent.has(parent) { @by_parent[parent] = Set.of(folder.list_names(parent)) }
+  @by_parent[parent].has(own_name)
 }

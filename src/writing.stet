@@ -2,7 +2,7 @@
 import io
 import tasks
 import ./guarded
-import ./late_output
+import ./late_output { NewNames }
 import ./review { Review }
 
 pub data Outcome {
@@ -24,6 +24,7 @@ pub fn write_accepted(edit review: Review, expected: Path, actual: Path) -> Outc
   }
 
   var outcome = Outcome {}
+  new_names = NewNames.of(review.comparison.files)
 
   // Deletions go first. On a disk that ignores case, one may free the name of a new file.
   pending = review.files_to_write().sorted_by(file => review.wanted(file) is not none)
@@ -34,7 +35,7 @@ pub fn write_accepted(edit review: Review, expected: Path, actual: Path) -> Outc
 
     // After a signal or Ctrl-C, the file that's under way is finished, and no other is begun.
     if is_stopping() { break }
-    as_cleanup(() => write_file(edit review, file, expected, actual)) catch e {
+    as_cleanup(() => write_file(edit review, file, expected, actual, new_names)) catch e {
       outcome.refused[file] = match e {
         late_output.Refusal(:appeared) => "actual output has appeared"
         late_output.Refusal(:unchecked) => "actual output can't be checked"
@@ -57,7 +58,7 @@ fn reason(e: io.Error) -> Text {
   if e.reason is :changed { "altered since it was shown" } else { "can't be written: {e.reason}" }
 }
 
-fn write_file(edit review: Review, file: Size, expected: Path, actual: Path) {
+fn write_file(edit review: Review, file: Size, expected: Path, actual: Path, new_names: NewNames) {
   // The file is required to hold what was shown, or what this review last wrote there. What
   // replaces it is the shown text with just the accepted passages applied.
   spec changed = (old review).comparison.files[file]
@@ -105,7 +106,7 @@ fn write_file(edit review: Review, file: Size, expected: Path, actual: Path) {
   shown = review.comparison.files[file]
   contents = review.wanted(file)
   if shown.kind is :missing and contents is none {
-    late_output.rule_out(actual, shown.name, review.comparison.files)
+    late_output.rule_out(actual, shown.name, new_names)
   }
 
   removed = guarded.change(
