@@ -831,3 +831,22 @@ test "a decimal number isn't cut to make a stray change like the rest" with scen
     "12× add “1.6, ”", " 1× add “, 1.6”",
   ])
 }
+
+test "Ctrl-C between q and the list still gives the list, the count and 130" with scenarios {
+  with_files([("x/new.snap", "hello\n")], () => {
+    process = start_review()
+    write_file("e/new.snap", "hello\n")
+    _ = sim.pause_at_file_operation(
+      1,
+      1m,
+      () => press(process, "q"),
+      _ => process.type_text("\x03"),
+    )
+    expect process.wait_for_exit(1m) == 130
+    expect process.stdout().lines() == [
+      "e/new.snap:1: undecided: new file “hello↵”",
+      "e/new.snap: not compared: changed during the review",
+    ]
+    expect process.terminal_output().contains("0 updated, 2 differences to investigate")
+  })
+}
