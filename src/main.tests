@@ -850,3 +850,64 @@ test "Ctrl-C between q and the list still gives the list, the count and 130" wit
     expect process.terminal_output().contains("0 updated, 2 differences to investigate")
   })
 }
+
+// Ways to stop the program, and how it then exits.
+table Stop     | exit_code: Int {
+  ctrl_c       | 130
+  ctrl_c_twice | 130
+  interrupt    | 130
+  terminate    | 143
+}
+
+fn Stop.send(self, process: HostProcess) {
+  match self {
+    :ctrl_c => process.type_text("\x03")
+    :ctrl_c_twice => for _ in 0..2 { press(process, "\x03") }
+    :interrupt => process.signal(:int)
+    :terminate => process.signal(:term)
+  }
+}
+
+test "however and whenever it's stopped after q, the list is whole" with scenarios {
+  with_files([("e/a", "1"), ("x/a", "2"), ("e/b", "1"), ("x/c", "3")], () => {
+    (arguments, stop) = (each("e x", "--failures-only e x"), each(Stop.all))
+    undisturbed = start_review(arguments)
+    expect finish(undisturbed, "q") == 1
+
+    var operation = 1
+    loop {
+      process = start_review(arguments)
+      (_, paused) = sim.pause_at_file_operation(
+        operation,
+        1m,
+        () => press(process, "q"),
+        _ => stop.send(process),
+      )
+      if paused is none { break }
+      expect process.wait_for_exit(1m) == stop.exit_code
+        and process.stdout() == undisturbed.stdout()
+      expect process.terminal_output().contains("differences to investigate")
+      operation += 1
+    }
+
+    expect operation > 3
+  })
+}
+
+test "Ctrl-C gives 130 even if the q before it is still waiting to be read" with scenarios {
+  with_snapshots(() => {
+    process = start_review()
+    if each(true, false) {
+      process.type_text("q\x03")
+    } else {
+      _ = sim.pause_at_file_operation(
+        5,
+        1m,
+        () => press(process, "awqd"),
+        _ => process.type_text("\x03"),
+      )
+    }
+
+    expect process.wait_for_exit(1m) == 130 and process.stdout().contains("e/b:1: undecided")
+  })
+}
