@@ -22,6 +22,7 @@
 15. Without `--failures-only`, nothing in the actual folder changes.
 16. When whole lines are added or removed at the end of an object, a list or a file, no choice of decisions joins two lines.
 17. No passage begins or ends inside a word or a number, in either version, whatever other files are in the review.
+18. Ctrl-C after `q` never costs me the list.
 
 ## Other rules
 - A file that is only in the actual folder is a new snapshot, and accepting it creates it. One that is only in the expected folder has lost its output, and accepting that deletes it. With `--failures-only` it has passed instead.
@@ -31,6 +32,7 @@
 - Approved output is only removed if it's still what was shown, and its snapshot still holds the same. Otherwise it's listed as not removed, with "altered since it was shown" or "its snapshot has changed". So is output that's read-only or open for writing, or whose folder has come to overlap the expected one. Output that has already gone gets no line.
 - A "not removed" line counts as a difference in the closing count.
 - If Ctrl-C or a signal comes after `q`, the removal that's under way is finished, the rest are listed as "not removed: interrupted", and the exit code is that of Ctrl-C or the signal.
+- Ctrl-C after `q`, however often it's pressed, doesn't shorten the list or the closing count, and the exit code is 130. Other keys that are typed while the program finishes are dropped. Once the list has begun to go to a pipe, Ctrl-C reaches its reader too, as in any pipeline.
 - Exit code 0 doesn't cover a file that matched at the start and was edited later.
 - A group's members make the same substitution byte for byte, indentation included. So a line that is added at two depths makes two groups.
 - A word is a run of letters and digits, in any script, each with the combining marks that follow it. A number such as 1.2.3 is one word. Any other character separates words, even an underscore or a zero-width joiner. In Chinese, Japanese and Yi, each character is a word, with its marks.

@@ -1,10 +1,12 @@
 // On the screen, Ctrl-C is a key and not a signal, and the view reads no keys while it's busy. This
-// module reads them meanwhile, and keeps them for it.
+// module reads them meanwhile, and keeps them for it. It can also keep Ctrl-C a key afterwards.
 import screen_io { ScreenIo }
 import tasks
+import unix { InputMode }
 
 const ctrl_c: u8 = 3
 const max_read_bytes = 4096
+const time_to_read = 20ms  // for keys that have been typed already
 
 pub port Keyboard {
   wait_for_ctrl_c() within forever -> pressed
@@ -15,6 +17,29 @@ default Keyboard = NoKeyboard {}
 // Runs `work`, and cancels it if Ctrl-C is pressed.
 pub fn until_ctrl_c<R>(work: fn() -> R) -> R {
   tasks.cancel_when(work, () => { _ = Keyboard.wait_for_ctrl_c() })
+}
+
+// Keeps Ctrl-C a key once the screen has closed. As a signal, it would kill the reader of a pipe,
+// and make the terminal drop what it hasn't yet shown.
+pub type CtrlCTrap { usual_mode: InputMode? = none, pub readonly was_pressed: Bool = false }
+
+pub fn CtrlCTrap.new() -> CtrlCTrap { CtrlCTrap {} }
+
+pub fn CtrlCTrap.set(edit self) {
+  if Terminal.set_input_mode(:no_echo) is :done(usual) { @usual_mode = usual }
+}
+
+// Nothing may print meanwhile, since the mode that reads single keys would garble its lines.
+pub fn CtrlCTrap.lift(edit self) {
+  usual = @usual_mode.take() else return
+  _ = Terminal.set_input_mode(:raw)
+  tasks.limit_waits(time_to_read, () => {
+    while not @was_pressed and Stdin.read(max_read_bytes) is :ok(keys) {
+      @was_pressed = keys.has(ctrl_c)
+    }
+  })
+
+  _ = Terminal.set_input_mode(usual)
 }
 
 // For a view that has no terminal, as in a test.

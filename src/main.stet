@@ -4,6 +4,8 @@
 import cli
 import io
 import screen_io { ScreenIo }
+import sockets
+import tasks
 import terminal
 import extra/term_ui as ui
 import ./app { App }
@@ -12,7 +14,7 @@ import ./clearing
 import ./folders
 import ./groups { Comparison }
 import ./guarded
-import ./keyboard { Held, Keyboard, Listener, Replay, Typed }
+import ./keyboard { CtrlCTrap, Held, Keyboard, Listener, Replay, Typed }
 import ./recheck
 import ./report
 import ./review { Review }
@@ -79,7 +81,7 @@ fn run_on_screen(edit app: App, failures_only: Bool) -> ui.Ending {
             (edit provider) => with ui.View = edit provider { view.show(edit app) },
           )
 
-          if failures_only and review_ending is :quit { clear_up(edit app) } else { review_ending }
+          if review_ending is :quit { clear_up(edit app, failures_only) } else { review_ending }
         }
       }
     })
@@ -93,9 +95,9 @@ fn run_on_screen(edit app: App, failures_only: Bool) -> ui.Ending {
 }
 
 // This runs before the screen is left, so that Ctrl-C and signals stop it as they do a write.
-fn clear_up(edit app: App) -> ui.Ending {
+fn clear_up(edit app: App, failures_only: Bool) -> ui.Ending {
   Held.recall_ctrl_c()
-  app.remove_approved_output()
+  if failures_only { app.remove_approved_output() }
   if Held.has_ctrl_c() { :interrupted } else { :quit }
 }
 
@@ -125,13 +127,13 @@ fn run(options: Options) -> u8 {
 
   // Exit code 1 means that the system took all of the list.
   claim if succeeds and result == 1 {
-    after list_what_is_left(_, _, _) returned _ { Stdout.flush returned :done }
+    after list_what_is_left(_, _, _, _) returned _ { Stdout.flush returned :done }
   }
 
   // However the review ends, the list is printed, with all of the names that weren't compared.
   claim if succeeds {
     any read_folders(_, _, _) returned scan {
-      any list_what_is_left(_, listed, _) returned _ { listed == scan.skipped }
+      any list_what_is_left(_, listed, _, _) returned _ { listed == scan.skipped }
     }
   }
 
@@ -145,27 +147,43 @@ fn run(options: Options) -> u8 {
     skipped_count: skipped.size,
   }
 
-  files = app.review.comparison.files.size
-  ending = if files == 0 { ui.Ending.quit } else { run_on_screen(edit app, options.failures_only) }
+  // From here on, Ctrl-C doesn't end the program until the list and the count are printed.
+  sockets.receive_signals([:int], signals => {
+    var trap = CtrlCTrap.new(), ending = ui.Ending.quit
+    if not app.review.comparison.files.is_empty() {
+      trap.set()
+      ending = run_on_screen(edit app, options.failures_only)
+    }
 
-  left = list_what_is_left(app, skipped, options)
-  is_list_lost = left > 0 and not flush_list()
+    left = list_what_is_left(app, skipped, options, edit trap)
+    is_list_lost = left > 0 and not flush_list()
+    print_count(app.review, equal_count, left)
+    trap.lift()
+    if ending is :interrupted or trap.was_pressed or signals.next(wait: 0s) is not none {
+      return 130  // as a shell reports Ctrl-C
+    }
+
+    if left == 0 { 0 } else if is_list_lost { 3 } else { 1 }
+  })
+}
+
+fn print_count(review: Review, equal_count: Size, left: Size) {
   updated = List
-    .filled_by(files, file => app.review.written_in(file).has(true))
+    .filled_by(review.comparison.files.size, file => review.written_in(file).has(true))
     .count(is_updated => is_updated)
   io.print_error(
     "{equal_count.with_noun("file")} unchanged, {updated.with_commas()} updated, "
       + "{left.with_noun("difference")} to investigate"
   )
-
-  match ending {
-    :quit => if left == 0 { 0 } else if is_list_lost { 3 } else { 1 }
-    :interrupted => 130  // as a shell reports Ctrl-C
-  }
 }
 
 // Returns the number of lines that it printed.
-fn list_what_is_left(app: App, skipped: [folders.Skipped], options: Options) -> Size {
+fn list_what_is_left(
+  app: App,
+  skipped: [folders.Skipped],
+  options: Options,
+  edit trap: CtrlCTrap,
+) -> Size {
   claim if result == 0 {
     skipped.is_empty()
       and app.not_removed.is_empty()
@@ -175,7 +193,7 @@ fn list_what_is_left(app: App, skipped: [folders.Skipped], options: Options) -> 
   }
 
   claim any recheck.changed_files(_, _) returned changed {
-    any print_list(listed_app, listed, _) returned count {
+    any print_list(listed_app, listed, _, _) returned count {
       identical(listed_app.review, app.review)
         and listed_app.not_removed == app.not_removed
         and listed == skipped + changed
@@ -183,18 +201,32 @@ fn list_what_is_left(app: App, skipped: [folders.Skipped], options: Options) -> 
     }
   }
 
-  changed = recheck.changed_files(app.review, options.expected.path())
-  print_list(app, skipped + changed, options)
+  // A signal waits for this reading, as it does for the screen.
+  expected = options.expected.path()
+  (changed, received) = sockets.until_signal([:term, :hup, :quit], time_to_stop, () => {
+    tasks.uncanceled(forever, () => recheck.changed_files(app.review, expected))
+  })
+
+  if received is some(signal) { Signals.exit_with_signal(signal) }
+  print_list(app, skipped + changed, options, edit trap)
 }
 
 // Returns the number of lines.
-fn print_list(app: App, skipped: [folders.Skipped], options: Options) -> Size {
+fn print_list(
+  app: App,
+  skipped: [folders.Skipped],
+  options: Options,
+  edit trap: CtrlCTrap,
+) -> Size {
   spec list = report.to_investigate(app.review, app.refused, skipped, options.expected.text())
     + app.not_removed.map(entry => report.not_removed_line(options.actual.text(), entry))
   claim io.printed() == list.flat_map(line => line.bytes + ['\n']) and result == list.size
 
   lines = report.to_investigate(app.review, app.refused, skipped, options.expected.text())
     + app.not_removed.map(entry => report.not_removed_line(options.actual.text(), entry))
+
+  // A pipe's reader may use the terminal, and so needs it back before the list begins.
+  if not Terminal.is_terminal(:output) { trap.lift() }
   for line in lines { Console.print(line) }
   lines.size
 }
