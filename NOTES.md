@@ -2,7 +2,6 @@
 
 ## Open questions about the spec
 - With `--failures-only`, has a snapshot passed if it has no output but can't be read? It's a plain file that's only in the expected folder, and also a name that can't be compared. It's listed as not compared, as it is without the option.
-- Does anyone name the expected folder through a link inside the actual one, as in `snapreview a/link a`? That used to start, and is now refused with exit code 2 even without the option, because Stet doesn't follow a link out of a folder that the program may edit. Allowing it would take access to every file.
 
 ## Rules that must always hold
 1. Accepting a group changes only its own passages, even in files that have other differences.
@@ -71,4 +70,4 @@
 - Before the list is printed, each expected file that differed is read again, unless it's still to be written. One that doesn't hold what was shown or last written is listed as changed during the review.
 - If any of the list can't be written, the program says so and exits with 3, but Ctrl-C and signals keep their codes. A reader that closes a pipe early ends it quietly, by SIGPIPE (141).
 - The screen gives line numbers as the file was read. The list gives them as the review left it.
-- Neither folder may be inside the other. If no files differ, there is no screen.
+- Neither folder may be inside the other, or be named through a link that's inside the other. If no files differ, there is no screen.

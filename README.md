@@ -89,7 +89,7 @@ The rules about changing files share two gaps. They're proved of what the progra
 **Limits.**
 - A stray change can fit a pattern. A wrong total that's 3 too high joins the line numbers in `numbers +3`, and is accepted with them. A family's second example has its rarest surroundings, and Enter lists all of its groups.
 - Thai has no spaces between words, so a whole run of it is one word. The same edit in two different runs makes two groups.
-- The path to one folder can't go through a link that's inside the other.
+- The path to one folder can't go through a link that's inside the other, and is refused with a line that says so. That's always recognized if the path begins as the other's is written, and has no `..` between that and the link. Some spellings aren't, since it would take reading outside the two folders: a path that goes on past the link and spells the other folder differently, as in `a/link/sub /home/me/a`, two paths that both end in links, or a chain of links. They're still refused, with "access is denied" and a line about package.stet that you can ignore.
 - On a disk that can't swap two files in one step, such as NFS, a crash or a disk fault may leave a snapshot only under a .snapreview- name, whole, which the next run lists. The name is empty for an instant there, so a program that appends to it just then starts a new file, which is kept in place of the old one.
 - If the disk has no hard links either, and no rename that refuses to replace a file, as with some shared folders, a name is seen to be free and is then taken, so an edit that's saved between those two steps is lost.
 - Only Linux can tell that a file is open for writing, and only for your own files on a local disk. Elsewhere, a program that keeps a snapshot open through a write goes on writing to the discarded file.

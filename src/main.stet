@@ -15,6 +15,7 @@ import ./folders
 import ./groups { Comparison }
 import ./guarded
 import ./keyboard { CtrlCTrap, Held, Keyboard, Listener, Replay, Typed }
+import ./links
 import ./recheck
 import ./report
 import ./review { Review }
@@ -50,6 +51,10 @@ type Failure { message: LogLine }
 
 fn read_folders(expected: Path, actual: Path, failures_only: Bool) -> folders.Scan {
   {
+    if links.cross(expected, actual) {
+      fail Failure { message: "one folder's path goes through a link inside the other" }
+    }
+
     if folders.overlap(expected, actual) {
       fail Failure {
         message: "the folders have to be different, and neither can be inside the other",

@@ -41,6 +41,11 @@ pairs = [(f"{folder}/{rest}", folder) for folder in spellings for rest in links 
 
 # A path that ends at the link may spell the folder in another way.
 pairs += [(f"{one}/{rest}", other) for one in spellings for other in spellings[:-1] for rest in links]
+
+# So may a full path, and a link beside the folders may lead to the one inside.
+os.symlink("a/link/inner", "relay")
+os.symlink(f"{here}/a/link", "full_relay")
+pairs += [(path, "a") for path in ["relay", "full_relay"] + [f"{here}/a/{rest}" for rest in beyond]]
 for path, folder in pairs:
     check_refused(path, folder)
     check_refused("--failures-only", folder, path)
