@@ -1,7 +1,7 @@
 # Notes
 
 ## Open questions about the spec
-- With `--failures-only`, has a snapshot passed if it has no output but can't be read? It's a plain file that's only in the expected folder, and also a name that can't be compared. It's listed as not compared, as it is without the option.
+- Does rule 16 cover an old last line that's edited too, and shares a word with one of the new lines? `id: a b` to `id: 1↵a: 2` can't be told from a line that was broken in two and edited, so it's read that way, and accepting only part of it can put text from both on one line.
 
 ## Rules that must always hold
 1. Accepting a group changes only its own passages, even in files that have other differences.
@@ -24,7 +24,7 @@
 18. Ctrl-C after `q` never costs me the list.
 
 ## Other rules
-- A file that is only in the actual folder is a new snapshot, and accepting it creates it. One that is only in the expected folder has lost its output, and accepting that deletes it. With `--failures-only` it has passed instead.
+- A file that is only in the actual folder is a new snapshot, and accepting it creates it. One that is only in the expected folder has lost its output, and accepting that deletes it. With `--failures-only` it has passed instead, unless it can't be read, and then it's listed as not compared.
 - Such a deletion is refused with "actual output has appeared" if the actual folder now has anything under that name, and with "actual output can't be checked" if that folder has gone or can't be searched, or a link is on the way. A later write looks again. Taking back a file that this review created removes it regardless.
 - On a disk that ignores case, output under another spelling counts too, unless the review shows it as a new file. That's a rename. With `--failures-only` the old spelling stays, so the new file is refused there.
 - What was shown is what's written, even if the actual output has changed since.
@@ -37,7 +37,6 @@
 - A word is a run of letters and digits, in any script, each with the combining marks that follow it. A number such as 1.2.3 is one word. Any other character separates words, even an underscore or a zero-width joiner. In Chinese, Japanese and Yi, each character is a word, with its marks.
 - Neighboring changes, such as the words of a phrase or the lines of a block, are one passage if they usually occur together and neither ever occurs alone.
 - A line that's added or removed after a list's last item, or at the end of a file with no final line break, takes the comma and the line break that come before it. So it may be in another group than the same line in the middle of a list. An item of several lines that follows such a comma isn't divided, and nor are lines that are added inside a line, as when `{}` is filled.
-- If the old last line is edited too, and shares a word with a new line, that can be read as one line that was broken in two. Rule 16 doesn't cover those.
 - One edit can still make several groups: where it touches another change, where only punctuation parts two of its occurrences, where the lines that it adds or joins look like their neighbors, as closing tags do, and where it renames several words in a table whose rows repeat, and which also gains or loses rows.
 - A long word is quoted from shortly before the place where its two versions differ.
 - A binary file, which is one with a zero byte, is one passage. So is a new or a missing file. All missing files make one group.
@@ -60,7 +59,7 @@
 - If a written passage is taken back, the next write restores its old text. Folders are never removed.
 - A deleted file comes back with the read, write and execute permissions that it had when it was deleted, whatever the umask, and is never more open than that on the way. Its owner, group and ACL are those of any new file, and it has no set-ID or sticky bit.
 - A write deletes files before it changes or creates any. It replaces a file, so another hard link to it keeps the old text.
-- Decisions aren't kept between runs. After Ctrl-C or a signal, the file that's being written is finished, no other is begun, and the list is still printed. Other keys wait for a write to end.
+- Decisions aren't kept between runs. After Ctrl-C or a signal, the file that's being written is finished, no other is begun, and the list is still printed, within README.md's limit for a slow disk. Other keys wait for a write to end.
 - A file that is altered, read-only or open for writing is refused, and the others are still written. An altered file needs a new run.
 - Links, special files, unreadable files and a name that's a file on one side and a folder on the other are listed as not compared, and never written. Only .git is ignored.
 - A name that begins with .snapreview-, or that Stet's library gives to an unfinished save, such as .partial-tree-of-site, gets one line, "not compared: left by an interrupted write". That's so on either side, even if the two match. Nothing at or below it is written.

@@ -60,7 +60,7 @@ The rules about changing files share two gaps. They're proved of what the progra
 - **Files.** Each file that was found to differ is reviewed under its own name, with the two texts that were read.
   - Only tested: reading the folders and pairing their names.
 - **Passages.** Accepting a passage replaces its bytes and changes no others, whatever was decided about the rest of the file. With all of a file's passages accepted, its new contents are the actual output, and with none they're what was read.
-  - Only tested: where passages begin and end.
+  - Only tested: where passages begin and end, so that none cuts a word or a number, and no choice of decisions joins a list's last lines.
 - **Groups.** Every passage is in exactly one group. Two changes to text share a group exactly when they take out the same bytes and put in the same bytes. So do two new files, or two binary ones, and all missing files make one group. A group's change, count and examples come from its own members.
   - Only tested: the count of files, the mark "odd", the order, how a row is drawn, and that one edit makes one group. NOTES.md and REVIEWS.md name cases in which it doesn't.
 - **Families.** Each pattern that four or more groups have makes one family, which holds just those groups, and there are no other families. The folded list has every passage on exactly one row, and a family counts as many passages as its groups do. Folding and unfolding change no verdict. New, missing and binary files have no pattern.
@@ -80,7 +80,7 @@ The rules about changing files share two gaps. They're proved of what the progra
 - **Clearing output.** Without `--failures-only`, only the expected folder is opened for editing. With it, output is only removed if all of its passages are accepted and written, it's still what was shown, and its snapshot was read again and held the same. Once clearing begins, each approved output is removed, is taken to have gone already, or is recorded as not removed.
   - Only tested: that `q` begins it, that Ctrl-C and signals stop it, that it refuses folders which have come to overlap, and that what it didn't remove reaches the list, in order of names.
 - **The list.** It has one line for each passage that isn't both accepted and written, one for each name that wasn't compared, and last, one for each output that's recorded as not removed. Each line begins with the file's path. Exit code 1 after a review means that the system took the whole list without an error.
-  - Only tested: how the path is spelled, the line number, the rest of the wording, and that a lost list exits with 3.
+  - Only tested: how the path is spelled, the line number, the rest of the wording, that a lost list exits with 3, and that Ctrl-C after `q` leaves the list whole and exits with 130.
 - **Exit code 0** after a review means that no name was set aside as not compared, and that each snapshot which differed was read again at the end and matched the output that was shown. The folders may still differ: files that matched at the start aren't read again, nor is the actual folder, and anything called .git is ignored.
   - Only tested: the check that a deleted file is really gone, and that a finished review does exit with 0.
 
@@ -88,11 +88,15 @@ The rules about changing files share two gaps. They're proved of what the progra
 
 **Limits.**
 - A stray change can fit a pattern. A wrong total that's 3 too high joins the line numbers in `numbers +3`, and is accepted with them. A family's second example has its rarest surroundings, and Enter lists all of its groups.
+- Output that arrives or changes during a review needs a new run.
+- Output that was approved in an interrupted run stays in the actual folder. The next run finds that it matches, and doesn't remove it.
+- A comma ends a number, since `1,200` may be two fields, and a minus sign isn't part of one. So `1,200` → `2,200` is grouped with `1` → `2`, and `-50` → `-53` counts as `numbers +3`.
 - Thai has no spaces between words, so a whole run of it is one word. The same edit in two different runs makes two groups.
 - The path to one folder can't go through a link that's inside the other, and is refused with a line that says so. That's always recognized if the path begins as the other's is written, and has no `..` between that and the link. Some spellings aren't, since it would take reading outside the two folders: a path that goes on past the link and spells the other folder differently, as in `a/link/sub /home/me/a`, two paths that both end in links, or a chain of links. They're still refused, with "access is denied" and a line about package.stet that you can ignore.
+- A signal such as SIGTERM waits only five seconds for a slow disk. The program then stops with no list, and may leave a file whose name begins with .snapreview-.
 - On a disk that can't swap two files in one step, such as NFS, a crash or a disk fault may leave a snapshot only under a .snapreview- name, whole, which the next run lists. The name is empty for an instant there, so a program that appends to it just then starts a new file, which is kept in place of the old one.
 - If the disk has no hard links either, and no rename that refuses to replace a file, as with some shared folders, a name is seen to be free and is then taken, so an edit that's saved between those two steps is lost.
 - Only Linux can tell that a file is open for writing, and only for your own files on a local disk. Elsewhere, a program that keeps a snapshot open through a write goes on writing to the discarded file.
 - If an edit comes in the instant of a write, and a second edit or a disk fault comes as it's being put back, no edit is lost, but one may be left in a file whose name begins with .snapreview-.
 
-On a small Linux machine, 300 snapshots of 200 lines open in 0.05 s and are written in 0.25 s. For 10,000 it's 1 s and 9 s, and during the write only Ctrl-C takes effect. Clearing their output takes 4 s more. With 20,000 groups, folding or deciding takes under 0.01 s. The files that differ are held in memory.
+On a small Linux machine, 300 snapshots of 200 lines open in 0.05 s and are written in 0.25 s. For 10,000 it's 1 s and 9 s, and during the write only Ctrl-C takes effect. Clearing their output takes 4 s more. Quitting takes under a second, even if 20,000 files have changed meanwhile. With 20,000 groups, folding or deciding takes under 0.01 s. The files that differ are held in memory.
