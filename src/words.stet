@@ -42,11 +42,15 @@ fn token_end(text: [u8], start: Size) -> Size {
   end
 }
 
-fn is_word_char(char: Char) -> Bool { unicode.is_letter(char) or unicode.is_digit(char) }
+// Most text is ASCII, for which Unicode's tables would be slow.
+fn is_word_char(char: Char) -> Bool {
+  if Int(char) < 0x80 { return char is 'a'..='z' | 'A'..='Z' | '0'..='9' }
+  unicode.is_letter(char) or unicode.is_digit(char)
+}
 
 // A vowel sign, a tone mark or an accent, which belongs with the letter or digit before it.
 fn is_mark(char: Char) -> Bool {
-  unicode.category(char) is :nonspacing_mark | :spacing_mark | :enclosing_mark
+  Int(char) >= 0x80 and unicode.category(char) is :nonspacing_mark | :spacing_mark | :enclosing_mark
 }
 
 // Whether a character makes one word with its neighbors, and isn't a word by itself.
