@@ -217,16 +217,18 @@ fn Finder.compare_block(edit self, removed: [[u8]], added: [[u8]]) {
     return @compare_last_item(removed, added)
   }
 
-  last = min(removed.size, added.size) - 1
-  (old_tail, new_tail) = (removed[last..], added[last..])
-  ends_list = gains_separator(old_tail, new_tail) or gains_separator(new_tail, old_tail)
+  (fewer, more) = if removed.size < added.size { (removed, added) } else { (added, removed) }
+  last = fewer.size - 1
+  gains_siblings =
+    more.size > fewer.size and words.indent(more[more.size - 1]) == words.indent(fewer[last])
+  ends_list = gains_separator(fewer[last..], more[last..])
 
   // If lines were broken or joined, there are no pairs to find. But lines that were added or
   // removed can look that way too, by sharing a quote or a space with an edit above them.
   @smaller_of(
     (edit finder) => finder.compare_in_pairs(removed, added),
     (edit finder) => finder.compare_words(tokens_of(removed), tokens_of(added)),
-    is_misreading: (by_words, in_pairs) => removed.size != added.size
+    is_misreading: (by_words, in_pairs) => gains_siblings
       and by_words.mixes_lines()
       and (ends_list or by_words.removed_words() >= in_pairs.removed_words()),
   )

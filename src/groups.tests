@@ -267,3 +267,9 @@ test "rows that come and go are apart from a rename, however the rest repeat" (
   expect changes.filter(change => change != "color>colour") == odd_rows
   expect changes.size == before.count("color") + odd_rows.size
 }
+
+test "a word that becomes two lines is one group, though it's twice on a line" {
+  text = "f(None, None)\ng(None)\n"
+  files = [versions("f", text, text.replace("None", "Maybe(\n x)"))]
+  expect summary(comparison_of(files)) == ["text None>Maybe(\n x) 3 in 1"]
+}
