@@ -62,7 +62,7 @@ The rules about changing files share two gaps. They're proved of what the progra
 - **Passages.** Accepting a passage replaces its bytes and changes no others, whatever was decided about the rest of the file. With all of a file's passages accepted, its new contents are the actual output, and with none they're what was read.
   - Only tested: where passages begin and end, so that none cuts a word or a number, and no choice of decisions joins a list's last lines.
 - **Groups.** Every passage is in exactly one group. Two changes to text share a group exactly when they take out the same bytes and put in the same bytes. So do two new files, or two binary ones, and all missing files make one group. A group's change, count and examples come from its own members.
-  - Only tested: the count of files, the mark "odd", the order, how a row is drawn, and that one edit makes one group. NOTES.md and REVIEWS.md name cases in which it doesn't.
+  - Only tested: the count of files, the mark "odd", the order, how a row is drawn, and that one edit makes one group. NOTES.md names cases in which it doesn't.
 - **Families.** Each pattern that four or more groups have makes one family, which holds just those groups, and there are no other families. The folded list has every passage on exactly one row, and a family counts as many passages as its groups do. Folding and unfolding change no verdict. New, missing and binary files have no pattern.
   - Only tested: which pattern any other change has, the order, the examples, the count of files, the mark "odd", where the selection goes, and that the screen draws the right list.
 - **Decisions.** Deciding a family, a group or a member reaches its own passages and no others. A member's own verdict outranks its group's, and a group's outranks its family's. Clearing one makes it follow its group or family again. One undo straight after a decision that changed something restores every verdict.
