@@ -91,10 +91,11 @@ The rules about changing files share two gaps. They're proved of what the progra
 - Output that arrives or changes during a review needs a new run.
 - Output that was approved in an interrupted run stays in the actual folder. The next run finds that it matches, and doesn't remove it.
 - A comma ends a number, since `1,200` may be two fields, and a minus sign isn't part of one. So `1,200` → `2,200` is grouped with `1` → `2`, and `-50` → `-53` counts as `numbers +3`.
+- If lines are added after a last line that's also edited, and it shares a word with one of them, as in `id: a b` → `id: 1↵a: 2`, that's read as one line broken in two. Accepting only part of it can put text from both lines on one.
 - Thai has no spaces between words, so a whole run of it is one word. The same edit in two different runs makes two groups.
 - The path to one folder can't go through a link that's inside the other, and is refused with a line that says so. That's always recognized if the path begins as the other's is written, and has no `..` between that and the link. Some spellings aren't, since it would take reading outside the two folders: a path that goes on past the link and spells the other folder differently, as in `a/link/sub /home/me/a`, two paths that both end in links, or a chain of links. They're still refused, with "access is denied" and a line about package.stet that you can ignore.
 - A signal such as SIGTERM waits only five seconds for a slow disk. The program then stops with no list, and may leave a file whose name begins with .snapreview-.
-- On a disk that can't swap two files in one step, such as NFS, a crash or a disk fault may leave a snapshot only under a .snapreview- name, whole, which the next run lists. The name is empty for an instant there, so a program that appends to it just then starts a new file, which is kept in place of the old one.
+- On a disk that can't swap two files in one step, such as NFS, a crash or a disk fault may leave a snapshot only under a .snapreview- name, whole, which the next run lists. The name is empty for an instant there, so a program that appends to it just then starts a new file, which is kept in place of the old one. So is an edit that's saved in that instant.
 - If the disk has no hard links either, and no rename that refuses to replace a file, as with some shared folders, a name is seen to be free and is then taken, so an edit that's saved between those two steps is lost.
 - Only Linux can tell that a file is open for writing, and only for your own files on a local disk. Elsewhere, a program that keeps a snapshot open through a write goes on writing to the discarded file.
 - If an edit comes in the instant of a write, and a second edit or a disk fault comes as it's being put back, no edit is lost, but one may be left in a file whose name begins with .snapreview-.
