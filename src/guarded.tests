@@ -1,7 +1,7 @@
 import file_details
 import system { At, FakeDisk, OpenFile }
 import unix { FileControl }
-import ./samples { DiskKind }
+import ./disks { DiskKind, use_disk }
 
 with Fs, Disk, FileInfo, FileControl = FakeDisk.new()
 
@@ -25,12 +25,6 @@ fn Job.run(self) {
     @wanted.map(text => text.bytes),
     permissions: none,
   )
-}
-
-fn use_disk(kind: DiskKind) {
-  Fs.supports_swaps = kind.swaps
-  Fs.supports_new_renames = kind.renames_new
-  Fs.supports_links = kind.links
 }
 
 fn under_name() -> Text? { Fs.files.get("e/f").map(bytes => bytes.utf8_lossy()) }

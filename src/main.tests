@@ -9,7 +9,8 @@ import server/scenarios {
   run_command, start_command,
 }
 import ./changed_files { Versions }
-import ./samples { DiskKind, chunk_files, price_files, versions }
+import ./disks { DiskKind }
+import ./samples { chunk_files, price_files, versions }
 
 fn with_snapshots(scene: fn()) {
   files = [
@@ -37,12 +38,8 @@ fn with_files(files: [(Str, Str)], scene: fn()) {
   })
 }
 
-fn use_disk(kind: DiskKind) {
-  main_host().edit_disk((edit disk) => {
-    disk.supports_swaps = kind.swaps
-    disk.supports_new_renames = kind.renames_new
-    disk.supports_links = kind.links
-  })
+fn use_machine_disk(kind: DiskKind) {
+  main_host().edit_disk((edit disk) => with Fs = edit disk { disks.use_disk(kind) })
 }
 
 // Starts a review whose list goes to a pipe, and waits for its screen.
@@ -95,7 +92,7 @@ test "a signal ends it with nothing written" with scenarios {
 
 test "of two reviews that write one file at once, one wins and the other says so" with scenarios {
   with_snapshots(() => {
-    use_disk(each(DiskKind.local, :nfs))
+    use_machine_disk(each(DiskKind.local, :nfs))
     (first, second) = (start_review(), start_review())
     operation = each(1..=80)
     (_, paused) = sim.pause_at_file_operation(
@@ -122,7 +119,7 @@ test "an edit survives at whatever moment of a write it comes" with scenarios {
     [("e/.git", "".bytes), ("x/f", "2".bytes)],
   )
   scenarios.run(main, autostart: false, files: files, () => {
-    use_disk(each(DiskKind.all))
+    use_machine_disk(each(DiskKind.all))
     process = start_review()
     operation = each(1..=50)
     (_, edited) = sim.pause_at_file_operation(

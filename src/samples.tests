@@ -95,12 +95,3 @@ pub fn user_files() -> List<Versions> {
   names = ["User", "getUser", "setUserId", "UserList", "Users"]
   snapshots(names.map(name => ("call {name}", "call {name.replace("User", "Account")}")))
 }
-
-// What a disk can do in one step.
-pub table DiskKind | swaps: Bool | renames_new: Bool | links: Bool {
-  local            | true        | true              | true
-  no_swaps         | false       | true              | true
-  nfs              | false       | false             | true
-  fat              | false       | true              | false
-  bare             | false       | false             | false
-}

@@ -1,9 +1,10 @@
 import file_details
 import system { FakeDisk }
 import ./changed_files { Versions }
+import ./disks { DiskKind, use_disk }
 import ./folders
 import ./review { Verdict }
-import ./samples { DiskKind, SampleFile, color_files, review_of, versions, versions_of }
+import ./samples { SampleFile, color_files, review_of, versions, versions_of }
 
 with Fs, Disk, FileInfo, FileControl = FakeDisk.new()
 
@@ -17,12 +18,6 @@ fn start(files: [Versions]) -> Review {
   }
 
   review_of(copy files)
-}
-
-fn use_disk(kind: DiskKind) {
-  Fs.supports_swaps = kind.swaps
-  Fs.supports_new_renames = kind.renames_new
-  Fs.supports_links = kind.links
 }
 
 fn on_disk(name: Str) -> List<u8>? { copy try Fs.files.get("e/{name}") }
