@@ -2,14 +2,13 @@
 import file_details
 import io
 import sim
-import tasks
 import extra/tui
 import server/scenarios {
-  main_host, write_file, CommandResult, HostProcess, becomes_true, read_file, remove_file,
-  run_command, start_command,
+  main_host, write_file, CommandResult, becomes_true, read_file, remove_file, run_command,
 }
 import ./changed_files { Versions }
 import ./disks { DiskKind }
+import ./machine { Stop, finish, on_machine, press, start_review, use_machine_disk }
 import ./samples { chunk_files, price_files, versions }
 
 fn with_snapshots(scene: fn()) {
@@ -24,11 +23,6 @@ fn with_snapshots(scene: fn()) {
   scenarios.run(main, autostart: false, files: files, scene)
 }
 
-// Plays another program that uses the same disk.
-fn on_machine(work: fn() fails io.Error) {
-  main_host().run_function(() => work() catch e { panic("{e}") })
-}
-
 // The folders e and x hold just these files.
 fn with_files(files: [(Str, Str)], scene: fn()) {
   scenarios.run(main, autostart: false, () => {
@@ -36,22 +30,6 @@ fn with_files(files: [(Str, Str)], scene: fn()) {
     for (path, text) in files { write_file(path, text) }
     scene()
   })
-}
-
-fn use_machine_disk(kind: DiskKind) {
-  main_host().edit_disk((edit disk) => with Fs = edit disk { disks.use_disk(kind) })
-}
-
-// Starts a review whose list goes to a pipe, and waits for its screen.
-fn start_review(arguments: Str = "e x") -> HostProcess {
-  process = start_command(arguments, has_piped_output: true, has_terminal: true)
-  expect becomes_true(5s, () => process.terminal_output().contains("undecided"))
-  process
-}
-
-fn finish(process: HostProcess, keys: Str) -> Int? {
-  process.type_text(keys)
-  process.wait_for_exit(1m)
 }
 
 test "what's accepted is written, and the rest is printed" with scenarios {
@@ -232,12 +210,6 @@ test "keys that are typed during a write aren't lost" with scenarios {
       sim.pause_at_file_operation(5, 1m, () => finish(process, "aw"), _ => process.type_text("awq"))
     expect code == 0
   })
-}
-
-// Types some keys, and gives the program time to act on them.
-fn press(process: HostProcess, keys: Str) {
-  process.type_text(keys)
-  expect tasks.sleep(5s) is :woke
 }
 
 test "a file that's changed back after it was written is listed" with scenarios {
@@ -846,23 +818,6 @@ test "Ctrl-C between q and the list still gives the list, the count and 130" wit
     ]
     expect process.terminal_output().contains("0 updated, 2 differences to investigate")
   })
-}
-
-// Ways to stop the program, and how it then exits.
-table Stop     | exit_code: Int {
-  ctrl_c       | 130
-  ctrl_c_twice | 130
-  interrupt    | 130
-  terminate    | 143
-}
-
-fn Stop.send(self, process: HostProcess) {
-  match self {
-    :ctrl_c => process.type_text("\x03")
-    :ctrl_c_twice => for _ in 0..2 { press(process, "\x03") }
-    :interrupt => process.signal(:int)
-    :terminate => process.signal(:term)
-  }
 }
 
 test "however and whenever it's stopped after q, the list is whole" with scenarios {

@@ -1,0 +1,50 @@
+// Helpers for the tests that run the real main on a simulated machine with a terminal.
+import io
+import tasks
+import server/scenarios { HostProcess, becomes_true, main_host, start_command }
+import ./disks { DiskKind }
+
+// Plays another program that uses the same disk.
+pub fn on_machine(work: fn() fails io.Error) {
+  main_host().run_function(() => work() catch e { panic("{e}") })
+}
+
+pub fn use_machine_disk(kind: DiskKind) {
+  main_host().edit_disk((edit disk) => with Fs = edit disk { disks.use_disk(kind) })
+}
+
+// Starts a review whose list goes to a pipe, and waits for its screen.
+pub fn start_review(arguments: Str = "e x") -> HostProcess {
+  process = start_command(arguments, has_piped_output: true, has_terminal: true)
+  expect becomes_true(5s, () => process.terminal_output().contains("undecided"))
+  process
+}
+
+// Types some keys, and gives the program time to act on them.
+pub fn press(process: HostProcess, keys: Str) {
+  process.type_text(keys)
+  expect tasks.sleep(5s) is :woke
+}
+
+// Types some keys, and returns the exit code.
+pub fn finish(process: HostProcess, keys: Str) -> Int? {
+  process.type_text(keys)
+  process.wait_for_exit(1m)
+}
+
+// Ways to stop the program, and how it then exits.
+pub table Stop | exit_code: Int {
+  ctrl_c       | 130
+  ctrl_c_twice | 130
+  interrupt    | 130
+  terminate    | 143
+}
+
+pub fn Stop.send(self, process: HostProcess) {
+  match self {
+    :ctrl_c => process.type_text("\x03")
+    :ctrl_c_twice => for _ in 0..2 { press(process, "\x03") }
+    :interrupt => process.signal(:int)
+    :terminate => process.signal(:term)
+  }
+}
