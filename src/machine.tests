@@ -2,7 +2,28 @@
 import io
 import tasks
 import server/scenarios { HostProcess, becomes_true, main_host, start_command }
+import ./changed_files { Versions }
 import ./disks { DiskKind }
+import ./main
+
+// Runs a scene on a machine whose expected folder, e, and actual folder, a, hold just these files.
+pub fn with_folders(files: [Versions], scene: fn()) {
+  var on_disk = List<(Text, List<u8>)>()
+  for file in files {
+    if file.expected is some(contents) { on_disk.push(("e/{file.name}", contents)) }
+    if file.actual is some(contents) { on_disk.push(("a/{file.name}", contents)) }
+  }
+
+  scenarios.run(
+    main.main,
+    autostart: false,
+    files: on_disk.map(file => (file.0[..], file.1[..])),
+    () => {
+      on_machine(() => for folder in ["e", "a"] { io.make_folders("./{folder}") })
+      scene()
+    },
+  )
+}
 
 // Plays another program that uses the same disk.
 pub fn on_machine(work: fn() fails io.Error) {
@@ -14,7 +35,7 @@ pub fn use_machine_disk(kind: DiskKind) {
 }
 
 // Starts a review whose list goes to a pipe, and waits for its screen.
-pub fn start_review(arguments: Str = "e x") -> HostProcess {
+pub fn start_review(arguments: Str = "e a") -> HostProcess {
   process = start_command(arguments, has_piped_output: true, has_terminal: true)
   expect becomes_true(5s, () => process.terminal_output().contains("undecided"))
   process

@@ -4,72 +4,57 @@ import io
 import sim
 import extra/tui
 import server/scenarios {
-  main_host, write_file, CommandResult, becomes_true, read_file, remove_file, run_command,
+  main_host, write_file, CommandResult, becomes_true, read_file, read_file_bytes, remove_file,
+  run_command,
 }
 import ./changed_files { Versions }
 import ./disks { DiskKind }
-import ./machine { Stop, finish, on_machine, press, start_review, use_machine_disk }
-import ./samples { chunk_files, price_files, versions }
+import ./machine { Stop, finish, on_machine, press, start_review, use_machine_disk, with_folders }
+import ./samples { chunk_files, price_files, two_files, versions }
 
-fn with_snapshots(scene: fn()) {
-  files = [
-    ("e/a", "color\n".bytes),
-    ("x/a", "colour\n".bytes),
-    ("e/b", "color is 5\n".bytes),
-    ("x/b", "colour is 6\n".bytes),
-    ("copy_of_e/a", "color\n".bytes),
-    ("copy_of_e/b", "color is 5\n".bytes),
-  ]
-  scenarios.run(main, autostart: false, files: files, scene)
-}
-
-// The folders e and x hold just these files.
-fn with_files(files: [(Str, Str)], scene: fn()) {
-  scenarios.run(main, autostart: false, () => {
-    on_machine(() => for folder in ["e", "x"] { io.make_folders("./{folder}") })
-    for (path, text) in files { write_file(path, text) }
-    scene()
-  })
+// The file f is to be replaced, deleted or created.
+fn changes_to_f() -> List<Versions> {
+  [versions("f", "1", "2"), versions("f", "1", none), versions("f", none, "2")]
 }
 
 test "what's accepted is written, and the rest is printed" with scenarios {
-  with_snapshots(() => {
+  with_folders(two_files(), () => {
     process = start_review()
     expect finish(process, "arqw") == 1
-    expect process.stdout() == "e/b:1: rejected: “5” → “6”\n"
-    expect read_file("e/a") == "colour\n" and read_file("e/b") == "colour is 5\n"
+    expect process.stdout() == "e/2.snap:1: rejected: “5” → “6”\n"
+    expect read_file("e/1.snap") == "colour\n" and read_file("e/2.snap") == "colour is 5\n"
 
     expect finish(start_review(), "awq") == 0
-    expect read_file("e/b") == read_file("x/b")
+    expect read_file("e/2.snap") == read_file("a/2.snap")
   })
 }
 
 test "a key that closely follows Esc isn't lost" with scenarios {
-  with_snapshots(() => { expect finish(start_review(), "\r\x1baawq") == 0 })
+  with_folders(two_files(), () => { expect finish(start_review(), "\r\x1baawq") == 0 })
 }
 
 test "Ctrl-C writes nothing, and still prints the list" with scenarios {
-  with_snapshots(() => {
+  with_folders(two_files(), () => {
     process = start_review()
     expect finish(process, "a\x03") == 130
-    expect process.stdout().starts_with("e/a:1: accepted but not written")
-    expect read_file("e/a") == "color\n"
+    expect process.stdout().starts_with("e/1.snap:1: accepted but not written")
+    expect read_file("e/1.snap") == "color\n"
   })
 }
 
 test "a signal ends it with nothing written" with scenarios {
-  with_snapshots(() => {
+  with_folders(two_files(), () => {
     process = start_review()
     process.type_text("a")
     expect becomes_true(1s, () => process.terminal_output().contains("to write"))
     process.signal(:term)
-    expect process.wait_for_exit(1m) == 143 and read_file("e/a") == "color\n"
+    expect process.wait_for_exit(1m) == 143 and read_file("e/1.snap") == "color\n"
     expect process.stdout().contains("accepted but not written")
   })
 }
 
 test "of two reviews that write one file at once, one wins and the other says so" with scenarios {
-  with_snapshots(() => {
+  with_folders(two_files(), () => {
     use_machine_disk(each(DiskKind.local, :nfs))
     (first, second) = (start_review(), start_review())
     operation = each(1..=80)
@@ -85,18 +70,12 @@ test "of two reviews that write one file at once, one wins and the other says so
     expect first.wait_for_exit(1m) == 1 and second.wait_for_exit(1m) == 1
     first_lost = first.stdout().contains("altered since it was shown")
     expect first_lost != second.stdout().contains("altered since it was shown")
-    expect read_file("e/b") == if first_lost { "color is 6\n" } else { "colour is 5\n" }
+    expect read_file("e/2.snap") == if first_lost { "color is 6\n" } else { "colour is 5\n" }
   })
 }
 
 test "an edit survives at whatever moment of a write it comes" with scenarios {
-  // The file is to be replaced, deleted or created.
-  files = each(
-    [("e/f", "1".bytes), ("x/f", "2".bytes)],
-    [("e/f", "1".bytes), ("x/.git", "".bytes)],
-    [("e/.git", "".bytes), ("x/f", "2".bytes)],
-  )
-  scenarios.run(main, autostart: false, files: files, () => {
+  with_folders([each(changes_to_f())], () => {
     use_machine_disk(each(DiskKind.all))
     process = start_review()
     operation = each(1..=50)
@@ -107,14 +86,14 @@ test "an edit survives at whatever moment of a write it comes" with scenarios {
       _ => write_file("e/f", "mine"),
     )
     if operation == 50 { expect edited is none }  // So no operation was left out.
-    expect read_file("e/f") == if edited is none { read_file("x/f") } else { "mine" }
+    expect read_file("e/f") == if edited is none { read_file("a/f") } else { "mine" }
     expect main_host()
       .edit_disk(disk => not disk.files.any((name, _) => name.contains(".snapreview")))
   })
 }
 
 test "a signal in the middle of a write leaves whole files, and a true list" with scenarios {
-  with_snapshots(() => {
+  with_folders(two_files(), () => {
     process = start_review()
     _ = sim.pause_at_file_operation(
       each(1..=50),
@@ -122,15 +101,15 @@ test "a signal in the middle of a write leaves whole files, and a true list" wit
       () => finish(process, "aawq"),
       _ => process.signal(:term),
     )
-    for name in ["a", "b"] {
-      source = if process.stdout().contains("e/{name}:") { "copy_of_e" } else { "x" }
-      expect read_file("e/{name}") == read_file("{source}/{name}")
+    for file in two_files() {
+      is_listed = process.stdout().contains("e/{file.name}:")
+      expect read_file_bytes("e/{file.name}") == if is_listed { file.expected } else { file.actual }
     }
   })
 }
 
 test "Ctrl-C in the middle of a write begins no other file" with scenarios {
-  with_snapshots(() => {
+  with_folders(two_files(), () => {
     process = start_review()
     _ = sim.pause_at_file_operation(
       5,
@@ -139,12 +118,12 @@ test "Ctrl-C in the middle of a write begins no other file" with scenarios {
       _ => process.type_text("\x03"),
     )
     expect process.wait_for_exit(1m) == 130
-    expect read_file("e/a") == "colour\n" and read_file("e/b") == "color is 5\n"
+    expect read_file("e/1.snap") == "colour\n" and read_file("e/2.snap") == "color is 5\n"
   })
 }
 
 test "a second w doesn't resume a write that Ctrl-C stopped" with scenarios {
-  with_snapshots(() => {
+  with_folders(two_files(), () => {
     process = start_review()
     _ = sim.pause_at_file_operation(
       5,
@@ -152,7 +131,7 @@ test "a second w doesn't resume a write that Ctrl-C stopped" with scenarios {
       () => finish(process, "aaww"),
       _ => process.type_text("\x03"),
     )
-    expect process.wait_for_exit(1m) == 130 and read_file("e/b") == "color is 5\n"
+    expect process.wait_for_exit(1m) == 130 and read_file("e/2.snap") == "color is 5\n"
   })
 }
 
@@ -162,7 +141,7 @@ test "whatever was typed ahead, only the file that's under way changes after Ctr
 ) with scenarios {
   keys = ["w", "qw", "a", "r", "u", "k"]
   typed_ahead = choices.first_items(8).map(choice => keys[choice % keys.size]).join("")
-  with_snapshots(() => {
+  with_folders(two_files(), () => {
     process = start_review()
     (_, paused) = sim.pause_at_file_operation(
       1 + operation % 20,
@@ -170,21 +149,21 @@ test "whatever was typed ahead, only the file that's under way changes after Ctr
       () => press(process, "aaw{typed_ahead}"),
       _ => {
         process.type_text("\x03")
-        (read_file("e/a"), read_file("e/b"))
+        (read_file("e/1.snap"), read_file("e/2.snap"))
       },
     )
     (a, b) = paused else panic("two files take more operations than that")
     expect process.wait_for_exit(1m) is not none
-    expect read_file("e/a") == a or read_file("e/b") == b
+    expect read_file("e/1.snap") == a or read_file("e/2.snap") == b
   })
 }
 
 test "Ctrl-C and a signal stop a write at the same file, whenever they come" with scenarios {
-  with_snapshots(() => {
+  with_folders(two_files(), () => {
     (keys, operation) = (each("aaw", "aaqw"), each(1..=50))
     outcomes = [true, false].map(is_key => {
-      for name in ["a", "b"] {
-        write_file("e/{name}", read_file("copy_of_e/{name}") else panic("it's there"))
+      for file in two_files() {
+        write_file("e/{file.name}", file.expected else panic("it has one"))
       }
 
       process = start_review()
@@ -196,7 +175,7 @@ test "Ctrl-C and a signal stop a write at the same file, whenever they come" wit
       )
       if paused is none { process.type_text("q") }
       _ = process.wait_for_exit(1m)
-      (process.stdout(), read_file("e/a"), read_file("e/b"))
+      (process.stdout(), read_file("e/1.snap"), read_file("e/2.snap"))
     })
 
     expect outcomes[0] == outcomes[1]
@@ -204,7 +183,7 @@ test "Ctrl-C and a signal stop a write at the same file, whenever they come" wit
 }
 
 test "keys that are typed during a write aren't lost" with scenarios {
-  with_snapshots(() => {
+  with_folders(two_files(), () => {
     process = start_review()
     (code, _) =
       sim.pause_at_file_operation(5, 1m, () => finish(process, "aw"), _ => process.type_text("awq"))
@@ -213,22 +192,17 @@ test "keys that are typed during a write aren't lost" with scenarios {
 }
 
 test "a file that's changed back after it was written is listed" with scenarios {
-  with_snapshots(() => {
+  with_folders(two_files(), () => {
     process = start_review()
     press(process, "aaw")
-    write_file("e/a", "color\n")  // as a checkout would
+    write_file("e/1.snap", "color\n")  // as a checkout would
     expect finish(process, "q") == 1
-    expect process.stdout() == "e/a: not compared: changed during the review\n"
+    expect process.stdout() == "e/1.snap: not compared: changed during the review\n"
   })
 }
 
 test "exit code 0 means a match, even after a write that failed partway" with scenarios {
-  files = each(
-    [("e/f", "1".bytes), ("x/f", "2".bytes)],
-    [("e/f", "1".bytes), ("x/.git", "".bytes)],
-    [("e/.git", "".bytes), ("x/f", "2".bytes)],
-  )
-  scenarios.run(main, autostart: false, files: files, () => {
+  with_folders([each(changes_to_f())], () => {
     process = start_review()
     press(process, "aw")
 
@@ -240,38 +214,38 @@ test "exit code 0 means a match, even after a write that failed partway" with sc
     if call == 50 { expect not unused.is_empty() }  // So no call was left out.
 
     code = finish(process, "awq")
-    expect code == if read_file("e/f") == read_file("x/f") { 0 } else { 1 }
+    expect code == if read_file("e/f") == read_file("a/f") { 0 } else { 1 }
     expect process.stdout().starts_with("e/f:") == (code == 1)
   })
 }
 
 test "a name that wasn't compared is listed, though all else is written" with scenarios {
-  with_snapshots(() => {
+  with_folders(two_files(), () => {
     write_file("e/c", "a file")
-    write_file("x/c/d", "in a folder")
+    write_file("a/c/d", "in a folder")
     process = start_review()
     expect process.terminal_output().contains("1 not compared")
     expect finish(process, "aawq") == 1
     expect process.stdout() == "e/c: not compared: a file on one side and a folder on the other\n"
-    expect read_file("e/b") == read_file("x/b") and read_file("e/c") == "a file"
+    expect read_file("e/2.snap") == read_file("a/2.snap") and read_file("e/c") == "a file"
   })
 }
 
 test "folders that match need no terminal" with scenarios {
-  with_snapshots(() => {
-    expect run_command("e copy_of_e")
+  with_folders([versions("1.snap", "one", "one"), versions("2.snap", "two", "two")], () => {
+    expect run_command("e a")
       == CommandResult { stderr: "2 files unchanged, 0 updated, 0 differences to investigate\n" }
   })
 }
 
 test "it says why it can't start" with scenarios {
-  with_snapshots(() => {
+  with_folders(two_files(), () => {
     for (arguments, reason) in [
-      ("e x", "can't use the terminal"),
+      ("e a", "can't use the terminal"),
       ("e nowhere", "no such file or folder"),
-      ("e/a x/a", "isn't a folder"),
+      ("e/1.snap a/1.snap", "isn't a folder"),
       ("e ./e", "have to be different"),
-      (". x", "inside the other"),
+      (". a", "inside the other"),
       ("e", "ACTUAL"),
     ] {
       result = run_command(arguments)
@@ -281,9 +255,9 @@ test "it says why it can't start" with scenarios {
 }
 
 test "a snapshot whose output comes late isn't deleted until that has gone again" with scenarios {
-  with_files([("e/late.snap", "one"), ("e/x.snap", "color"), ("x/x.snap", "colour")], () => {
+  with_folders([versions("late.snap", "one", none), versions("x.snap", "color", "colour")], () => {
     process = start_review()
-    write_file("x/late.snap", "one")
+    write_file("a/late.snap", "one")
     press(process, "aaw")
     expect read_file("e/late.snap") == "one" and read_file("e/x.snap") == "colour"
 
@@ -292,7 +266,7 @@ test "a snapshot whose output comes late isn't deleted until that has gone again
       expect process.stdout()
         .starts_with("e/late.snap:1: accepted but not written (actual output has appeared)")
     } else {
-      remove_file("x/late.snap")
+      remove_file("a/late.snap")
       expect finish(process, "wq") == 0 and process.stdout() == ""
       expect read_file("e/late.snap") is none
     }
@@ -300,12 +274,12 @@ test "a snapshot whose output comes late isn't deleted until that has gone again
 }
 
 test "a snapshot is deleted if the actual folder is empty, but not if it has gone" with scenarios {
-  with_files([("e/sub/old.snap", "one")], () => {
+  with_folders([versions("sub/old.snap", "one", none)], () => {
     process = start_review()
     if each(true, false) {
       expect finish(process, "awq") == 0 and read_file("e/sub/old.snap") is none
     } else {
-      on_machine(() => io.remove("x"))
+      on_machine(() => io.remove("a"))
       expect finish(process, "awqd") == 1 and read_file("e/sub/old.snap") == "one"
       expect process.stdout().contains("accepted but not written (actual output can't be checked)")
     }
@@ -313,7 +287,7 @@ test "a snapshot is deleted if the actual folder is empty, but not if it has gon
 }
 
 test "taking back a new file removes it, though its actual output is there" with scenarios {
-  with_files([("x/new.snap", "one")], () => {
+  with_folders([versions("new.snap", none, "one")], () => {
     process = start_review()
     press(process, "aw")
     expect read_file("e/new.snap") == "one"
@@ -338,30 +312,30 @@ table Later         | refusal: Str? {
   file_as_parent    | none
 }
 
-// Makes the folder x afresh, as a test runner may.
+// Makes the folder a afresh, as a test runner may.
 fn Later.make(self) {
-  io.remove_tree("x")
-  io.make_folders("x/d")
-  if self is :linked_parent | :no_parent | :file_as_parent { io.remove("x/d") }
-  if self is :no_top | :file_as_top { io.remove_tree("x") }
-  if self is :same_output | :unreadable_output { io.save("x/d/f", "one") }
+  io.remove_tree("a")
+  io.make_folders("a/d")
+  if self is :linked_parent | :no_parent | :file_as_parent { io.remove("a/d") }
+  if self is :no_top | :file_as_top { io.remove_tree("a") }
+  if self is :same_output | :unreadable_output { io.save("a/d/f", "one") }
   match self {
-    :empty_output => io.save("x/d/f", "")
-    :unreadable_output => file_details.chmod("x/d/f", 0)
-    :folder => io.make_folders("x/d/f")
-    :pipe => file_details.make_pipe("x/d/f", 0o644)
-    :broken_link => file_details.make_symlink("nowhere", "x/d/f")
-    :closed_parent => file_details.chmod("x/d", 0)
-    :linked_parent => file_details.make_symlink("nowhere", "x/d")
-    :file_as_top => io.save("x", "")
-    :other_output => io.save("x/d/g", "one")
-    :file_as_parent => io.save("x/d", "")
+    :empty_output => io.save("a/d/f", "")
+    :unreadable_output => file_details.chmod("a/d/f", 0)
+    :folder => io.make_folders("a/d/f")
+    :pipe => file_details.make_pipe("a/d/f", 0o644)
+    :broken_link => file_details.make_symlink("nowhere", "a/d/f")
+    :closed_parent => file_details.chmod("a/d", 0)
+    :linked_parent => file_details.make_symlink("nowhere", "a/d")
+    :file_as_top => io.save("a", "")
+    :other_output => io.save("a/d/g", "one")
+    :file_as_parent => io.save("a/d", "")
     :same_output | :no_top | :no_parent => {}
   }
 }
 
 test "a snapshot is deleted only by a write that finds it still has no output" with scenarios {
-  with_files([("e/d/f", "one"), ("e/g", "1"), ("x/g", "2")], () => {
+  with_folders([versions("d/f", "one", none), versions("g", "1", "2")], () => {
     process = start_review()
     press(process, each("aa", "aawuuwaa"))  // What an earlier write found doesn't count.
     later = each(Later.all)
@@ -379,9 +353,9 @@ test "a snapshot is deleted only by a write that finds it still has no output" w
 }
 
 test "a disk that fails at any call never makes late output look absent" with scenarios {
-  with_files([("e/d/f", "one")], () => {
+  with_folders([versions("d/f", "one", none)], () => {
     process = start_review()
-    write_file("x/d/f", "one")
+    write_file("a/d/f", "one")
     call = each(0..=50)
     main_host().edit_disk((edit disk) => disk.failing_calls = [call])
     press(process, "aw")
@@ -392,13 +366,7 @@ test "a disk that fails at any call never makes late output look absent" with sc
 }
 
 test "an edit survives a write on a disk that can't swap" with scenarios {
-  files: List<(Str, Str)> = if each(true, false) {
-    [("e/x.snap", "color"), ("x/x.snap", "colour")]
-  } else {
-    [("e/x.snap", "color")]
-  }
-
-  with_files(files, () => {
+  with_folders([versions("x.snap", "color", each(some("colour"), none))], () => {
     main_host().edit_disk((edit disk) => disk.supports_swaps = false)
     process = start_review()
     operation = each(1..=60)
@@ -409,12 +377,12 @@ test "an edit survives a write on a disk that can't swap" with scenarios {
       _ => write_file("e/x.snap", "mine"),
     )
     if operation == 60 { expect edited is none }  // So no operation was left out.
-    expect read_file("e/x.snap") == if edited is none { read_file("x/x.snap") } else { "mine" }
+    expect read_file("e/x.snap") == if edited is none { read_file("a/x.snap") } else { "mine" }
   })
 }
 
 test "undoing a written deletion restores the permissions" with scenarios {
-  with_files([("e/private.snap", "one"), ("e/run.snap", "two")], () => {
+  with_folders([versions("private.snap", "one", none), versions("run.snap", "two", none)], () => {
     modes = [("private.snap", 0o600), ("run.snap", 0o755)]
     on_machine(() => for (name, mode) in modes { file_details.chmod("e/{name}", mode) })
     process = start_review()
@@ -432,32 +400,16 @@ test "undoing a written deletion restores the permissions" with scenarios {
 }
 
 test "the name of an unfinished save is listed, and .git isn't" with scenarios {
-  files = [
-    ("e/.partial-tree-of-site", "a"),
-    ("x/.partial-tree-of-site", "b"),
-    ("e/.git/HEAD", "a"),
-    ("x/.git/HEAD", "b"),
-  ]
-  with_files(files, () => {
-    result = run_command("e x")
+  files = [versions(".partial-tree-of-site", "a", "b"), versions(".git/HEAD", "a", "b")]
+  with_folders(files, () => {
+    result = run_command("e a")
     expect result.exit_code == 1
     expect result.stdout == "e/.partial-tree-of-site: not compared: left by an interrupted write\n"
   })
 }
 
-fn with_versions(files: [Versions], scene: fn()) {
-  with_files([], () => {
-    for file in files {
-      if file.expected is some(contents) { write_file("e/{file.name}", contents) }
-      if file.actual is some(contents) { write_file("x/{file.name}", contents) }
-    }
-
-    scene()
-  })
-}
-
 test "accepting two families leaves the one real regression" with scenarios {
-  with_versions(chunk_files(), () => {
+  with_folders(chunk_files(), () => {
     process = start_review()
     expect finish(process, "faawq") == 1
     expect process.stdout() == "e/4.snap:1: undecided: “5” → “6”\n"
@@ -465,32 +417,30 @@ test "accepting two families leaves the one real regression" with scenarios {
 }
 
 test "a wrong price isn't accepted with those that only gained decimals" with scenarios {
-  with_versions(price_files(), () => {
+  with_folders(price_files(), () => {
     process = start_review()
     expect finish(process, "farwq") == 1
-    for i in 1..=4 { expect read_file("e/{i}.snap") == read_file("x/{i}.snap") }
+    for i in 1..=4 { expect read_file("e/{i}.snap") == read_file("a/{i}.snap") }
     expect process.stdout() == "e/5.snap:1: rejected: “244” → “245.00”\n"
   })
 }
 
 test "one undo and a write restore all of a family's files" with scenarios {
-  with_versions(price_files(), () => {
+  with_folders(price_files(), () => {
     process = start_review()
     expect finish(process, "fawfuwq") == 1
-    for file in price_files() {
-      expect scenarios.read_file_bytes("e/{file.name}") == file.expected
-    }
+    for file in price_files() { expect read_file_bytes("e/{file.name}") == file.expected }
 
     expect process.stdout().lines().size == 5 and process.stdout().count(": undecided: ") == 5
   })
 }
 
 test "an altered file is left alone, and the rest of its family is written" with scenarios {
-  with_versions(price_files(), () => {
+  with_folders(price_files(), () => {
     process = start_review()
     write_file("e/2.snap", "mine")
     expect finish(process, "fawqd") == 1 and read_file("e/2.snap") == "mine"
-    for i in [1, 3, 4] { expect read_file("e/{i}.snap") == read_file("x/{i}.snap") }
+    for i in [1, 3, 4] { expect read_file("e/{i}.snap") == read_file("a/{i}.snap") }
     expect process.stdout().lines() == [
       "e/2.snap:1: accepted but not written (altered since it was shown): “70” → “70.00”",
       "e/5.snap:1: undecided: “244” → “245.00”",
@@ -500,12 +450,11 @@ test "an altered file is left alone, and the rest of its family is written" with
 
 const failures_only = "--failures-only e a"
 
-// The folder e has five snapshots, and a has output for the first two.
+// There are five snapshots, and only the first two have output. The others must be left alone.
 fn with_failures(scene: fn()) {
-  scenarios.run(main, autostart: false, () => {
-    for i in 1..=5 { write_file("e/{i}.snap", "color of item {i}\n") }
-    write_file("a/1.snap", "colour of item 1\n")
-    write_file("a/2.snap", "colour of item NaN\n")
+  output = ["colour of item 1\n", "colour of item NaN\n"]
+  files = [1, 2, 3, 4, 5].map(i => versions("{i}.snap", "color of item {i}\n", output.get(i - 1)))
+  with_folders(files, () => {
     scene()
     for i in 3..=5 { expect read_file("e/{i}.snap") == "color of item {i}\n" }
   })
@@ -533,7 +482,7 @@ test "with --failures-only, a snapshot with no output has passed" with scenarios
 
 test "without --failures-only, such snapshots make a group, and all output stays" with scenarios {
   with_failures(() => {
-    process = start_review("e a")
+    process = start_review()
     expect process.terminal_output().contains("5 files:")
     expect process.terminal_output().contains("Group 1 of 3")
     expect finish(process, "raawq") == 1
@@ -735,7 +684,7 @@ const one_field = "\{\n  \"id\": 1\n}\n"
 const three_fields = "\{\n  \"id\": 1,\n  \"token\": \"tN\",\n  \"theme\": \"dark\"\n}\n"
 
 test "one of two new last fields gets a line of its own, and its comma" with scenarios {
-  with_versions(dozen(one_field, three_fields), () => {
+  with_folders(dozen(one_field, three_fields), () => {
     process = start_review()
     expect process.terminal_output().contains("12×")
     if each(true, false) {
@@ -750,7 +699,7 @@ test "one of two new last fields gets a line of its own, and its comma" with sce
 
 test "one of two last fields is removed with its line and its comma" with scenarios {
   before = "\{\n  \"owner\": \"heidi\",\n  \"theme\": \"dark\",\n  \"token\": \"tN\"\n}\n"
-  with_versions(dozen(before, "\{\n  \"owner\": \"heidi\"\n}\n"), () => {
+  with_folders(dozen(before, "\{\n  \"owner\": \"heidi\"\n}\n"), () => {
     process = start_review()
     expect finish(process, "awq") == 1 and process.stdout().lines().size == 12
     expect all_hold("\{\n  \"owner\": \"heidi\",\n  \"token\": \"tN\"\n}\n")
@@ -759,7 +708,7 @@ test "one of two last fields is removed with its line and its comma" with scenar
 
 test "a line isn't glued to the end of a file that has no final line break" with scenarios {
   odd = versions("odd.snap", "owner: dave", "owner: dave\ntheme: dark\nerror: boom")
-  with_versions(dozen("owner: dave", "theme: dark\nowner: dave") + [odd], () => {
+  with_folders(dozen("owner: dave", "theme: dark\nowner: dave") + [odd], () => {
     expect finish(start_review(), "awq") == 1
     expect all_hold("theme: dark\nowner: dave") and read_file("e/odd.snap") == "owner: dave"
   })
@@ -767,7 +716,7 @@ test "a line isn't glued to the end of a file that has no final line break" with
 
 // Accepts the first of two groups, and expects the change in odd.snap to be the second.
 fn check_stray(usual: (Str, Str), stray: (Str, Str), rows: [Str]) {
-  with_versions(dozen(usual.0, usual.1) + [versions("odd.snap", stray.0, stray.1)], () => {
+  with_folders(dozen(usual.0, usual.1) + [versions("odd.snap", stray.0, stray.1)], () => {
     process = start_review()
     var pane = tui.Pane.new(80, 24, 0)
     _ = pane.push(process.terminal_output().bytes)
@@ -788,7 +737,7 @@ test "two words that change in the same mark are two groups" with scenarios {
 }
 
 test "a word that changes on both sides of a mark is one group" with scenarios {
-  with_versions(dozen("मिटाना\n", "दिखाना\n"), () => {
+  with_folders(dozen("मिटाना\n", "दिखाना\n"), () => {
     process = start_review()
     expect process.terminal_output().contains("Group 1 of 1")
     expect finish(process, "awq") == 0 and all_hold("दिखाना\n")
@@ -802,7 +751,7 @@ test "a decimal number isn't cut to make a stray change like the rest" with scen
 }
 
 test "Ctrl-C between q and the list still gives the list, the count and 130" with scenarios {
-  with_files([("x/new.snap", "hello\n")], () => {
+  with_folders([versions("new.snap", none, "hello\n")], () => {
     process = start_review()
     write_file("e/new.snap", "hello\n")
     _ = sim.pause_at_file_operation(
@@ -821,8 +770,9 @@ test "Ctrl-C between q and the list still gives the list, the count and 130" wit
 }
 
 test "however and whenever it's stopped after q, the list is whole" with scenarios {
-  with_files([("e/a", "1"), ("x/a", "2"), ("e/b", "1"), ("x/c", "3")], () => {
-    (arguments, stop) = (each("e x", "--failures-only e x"), each(Stop.all))
+  files = [versions("edited", "1", "2"), versions("gone", "1", none), versions("new", none, "3")]
+  with_folders(files, () => {
+    (arguments, stop) = (each("e a", "--failures-only e a"), each(Stop.all))
     undisturbed = start_review(arguments)
     expect finish(undisturbed, "q") == 1
 
@@ -847,7 +797,7 @@ test "however and whenever it's stopped after q, the list is whole" with scenari
 }
 
 test "Ctrl-C gives 130 even if the q before it is still waiting to be read" with scenarios {
-  with_snapshots(() => {
+  with_folders(two_files(), () => {
     process = start_review()
     if each(true, false) {
       process.type_text("q\x03")
@@ -860,6 +810,6 @@ test "Ctrl-C gives 130 even if the q before it is still waiting to be read" with
       )
     }
 
-    expect process.wait_for_exit(1m) == 130 and process.stdout().contains("e/b:1: undecided")
+    expect process.wait_for_exit(1m) == 130 and process.stdout().contains("e/2.snap:1: undecided")
   })
 }

@@ -72,6 +72,11 @@ pub fn snapshots(texts: [(Text, Text)]) -> List<Versions> {
   List.filled_by(texts.size, i => versions("{i + 1}.snap", texts[i].0 + "\n", texts[i].1 + "\n"))
 }
 
+// The first group is color to colour, in both files. The second is 5 to 6, in 2.snap.
+pub fn two_files() -> List<Versions> {
+  snapshots([("color", "colour"), ("color is 5", "colour is 6")])
+}
+
 // Two families, and one wrong total.
 pub fn chunk_files() -> List<Versions> {
   snapshots(
