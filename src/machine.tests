@@ -1,5 +1,6 @@
 // Helpers for the tests that run the real main on a simulated machine with a terminal.
 import io
+import sim
 import tasks
 import server/scenarios { HostProcess, becomes_true, main_host, start_command }
 import ./changed_files { Versions }
@@ -51,6 +52,42 @@ pub fn press(process: HostProcess, keys: Str) {
 pub fn finish(process: HostProcess, keys: Str) -> Int? {
   process.type_text(keys)
   process.wait_for_exit(1m)
+}
+
+// Types some keys, and holds the program just before the nth file operation that follows, while
+// `meanwhile` runs. Returns what that does, or none if there were fewer operations. By then the
+// program has exited, or has had a minute to.
+pub fn at_operation<R>(
+  n: Int,
+  process: HostProcess,
+  keys: Str,
+  meanwhile: concurrent fn() -> R,
+) -> R? {
+  (_, result) = sim.pause_at_file_operation(n, 1m, () => finish(process, keys), _ => meanwhile())
+  result
+}
+
+// Runs the test once for each n up to `limit`, which has to be past the last operation. Returns n,
+// or none if there were fewer operations.
+pub fn at_each_operation(
+  limit: Int,
+  process: HostProcess,
+  keys: Str,
+  meanwhile: concurrent fn(),
+) -> Int? {
+  n = each(1..=limit)
+  was_reached = at_operation(n, process, keys, () => meanwhile()) is not none
+  if n == limit { expect not was_reached }  // So no operation was left out.
+  if was_reached { n } else { none }
+}
+
+// Runs the test once for each call to the disk that these keys lead to, and makes that call fail.
+pub fn press_with_failing_call(process: HostProcess, keys: Str) {
+  call = each(0..=50)
+  main_host().edit_disk((edit disk) => disk.failing_calls = [call])
+  press(process, keys)
+  unused = main_host().edit_disk((edit disk) => replace(edit disk.failing_calls, []))
+  if call == 50 { expect not unused.is_empty() }  // So no call was left out.
 }
 
 // Ways to stop the program, and how it then exits.

@@ -1,7 +1,6 @@
 // These tests run the real main on a simulated machine with a terminal.
 import file_details
 import io
-import sim
 import extra/tui
 import server/scenarios {
   main_host, write_file, CommandResult, becomes_true, read_file, read_file_bytes, remove_file,
@@ -9,7 +8,10 @@ import server/scenarios {
 }
 import ./changed_files { Versions }
 import ./disks { DiskKind }
-import ./machine { Stop, finish, on_machine, press, start_review, use_machine_disk, with_folders }
+import ./machine {
+  Stop, at_each_operation, at_operation, finish, on_machine, press, press_with_failing_call,
+  start_review, use_machine_disk, with_folders,
+}
 import ./samples { chunk_files, price_files, two_files, versions }
 
 // The file f is to be replaced, deleted or created.
@@ -47,7 +49,7 @@ test "a signal ends it with nothing written" with scenarios {
     process = start_review()
     process.type_text("a")
     expect becomes_true(1s, () => process.terminal_output().contains("to write"))
-    process.signal(:term)
+    Stop.terminate.send(process)
     expect process.wait_for_exit(1m) == 143 and read_file("e/1.snap") == "color\n"
     expect process.stdout().contains("accepted but not written")
   })
@@ -57,14 +59,7 @@ test "of two reviews that write one file at once, one wins and the other says so
   with_folders(two_files(), () => {
     use_machine_disk(each(DiskKind.local, :nfs))
     (first, second) = (start_review(), start_review())
-    operation = each(1..=80)
-    (_, paused) = sim.pause_at_file_operation(
-      operation,
-      1s,
-      () => finish(first, "awqd"),
-      _ => second.type_text("jawqd"),
-    )
-    if operation == 80 { expect paused is none }  // So no operation was left out.
+    paused = at_each_operation(80, first, "awqd", () => second.type_text("jawqd"))
     if paused is none { second.type_text("jawqd") }
 
     expect first.wait_for_exit(1m) == 1 and second.wait_for_exit(1m) == 1
@@ -78,14 +73,7 @@ test "an edit survives at whatever moment of a write it comes" with scenarios {
   with_folders([each(changes_to_f())], () => {
     use_machine_disk(each(DiskKind.all))
     process = start_review()
-    operation = each(1..=50)
-    (_, edited) = sim.pause_at_file_operation(
-      operation,
-      1m,
-      () => finish(process, "awqd"),
-      _ => write_file("e/f", "mine"),
-    )
-    if operation == 50 { expect edited is none }  // So no operation was left out.
+    edited = at_each_operation(50, process, "awqd", () => write_file("e/f", "mine"))
     expect read_file("e/f") == if edited is none { read_file("a/f") } else { "mine" }
     expect main_host()
       .edit_disk(disk => not disk.files.any((name, _) => name.contains(".snapreview")))
@@ -95,12 +83,7 @@ test "an edit survives at whatever moment of a write it comes" with scenarios {
 test "a signal in the middle of a write leaves whole files, and a true list" with scenarios {
   with_folders(two_files(), () => {
     process = start_review()
-    _ = sim.pause_at_file_operation(
-      each(1..=50),
-      1m,
-      () => finish(process, "aawq"),
-      _ => process.signal(:term),
-    )
+    _ = at_operation(each(1..=50), process, "aawq", () => Stop.terminate.send(process))
     for file in two_files() {
       is_listed = process.stdout().contains("e/{file.name}:")
       expect read_file_bytes("e/{file.name}") == if is_listed { file.expected } else { file.actual }
@@ -111,12 +94,7 @@ test "a signal in the middle of a write leaves whole files, and a true list" wit
 test "Ctrl-C in the middle of a write begins no other file" with scenarios {
   with_folders(two_files(), () => {
     process = start_review()
-    _ = sim.pause_at_file_operation(
-      5,
-      1m,
-      () => finish(process, "aaw"),
-      _ => process.type_text("\x03"),
-    )
+    _ = at_operation(5, process, "aaw", () => Stop.ctrl_c.send(process))
     expect process.wait_for_exit(1m) == 130
     expect read_file("e/1.snap") == "colour\n" and read_file("e/2.snap") == "color is 5\n"
   })
@@ -125,12 +103,7 @@ test "Ctrl-C in the middle of a write begins no other file" with scenarios {
 test "a second w doesn't resume a write that Ctrl-C stopped" with scenarios {
   with_folders(two_files(), () => {
     process = start_review()
-    _ = sim.pause_at_file_operation(
-      5,
-      1m,
-      () => finish(process, "aaww"),
-      _ => process.type_text("\x03"),
-    )
+    _ = at_operation(5, process, "aaww", () => Stop.ctrl_c.send(process))
     expect process.wait_for_exit(1m) == 130 and read_file("e/2.snap") == "color is 5\n"
   })
 }
@@ -143,15 +116,11 @@ test "whatever was typed ahead, only the file that's under way changes after Ctr
   typed_ahead = choices.first_items(8).map(choice => keys[choice % keys.size]).join("")
   with_folders(two_files(), () => {
     process = start_review()
-    (_, paused) = sim.pause_at_file_operation(
-      1 + operation % 20,
-      1m,
-      () => press(process, "aaw{typed_ahead}"),
-      _ => {
-        process.type_text("\x03")
-        (read_file("e/1.snap"), read_file("e/2.snap"))
-      },
-    )
+    paused = at_operation(1 + operation % 20, process, "aaw{typed_ahead}", () => {
+      Stop.ctrl_c.send(process)
+      (read_file("e/1.snap"), read_file("e/2.snap"))
+    })
+
     (a, b) = paused else panic("two files take more operations than that")
     expect process.wait_for_exit(1m) is not none
     expect read_file("e/1.snap") == a or read_file("e/2.snap") == b
@@ -161,18 +130,13 @@ test "whatever was typed ahead, only the file that's under way changes after Ctr
 test "Ctrl-C and a signal stop a write at the same file, whenever they come" with scenarios {
   with_folders(two_files(), () => {
     (keys, operation) = (each("aaw", "aaqw"), each(1..=50))
-    outcomes = [true, false].map(is_key => {
+    outcomes = [Stop.ctrl_c, :interrupt].map(stop => {
       for file in two_files() {
         write_file("e/{file.name}", file.expected else panic("it has one"))
       }
 
       process = start_review()
-      (_, paused) = sim.pause_at_file_operation(
-        operation,
-        1m,
-        () => press(process, keys),
-        _ => if is_key { process.type_text("\x03") } else { process.signal(:int) },
-      )
+      paused = at_operation(operation, process, keys, () => stop.send(process))
       if paused is none { process.type_text("q") }
       _ = process.wait_for_exit(1m)
       (process.stdout(), read_file("e/1.snap"), read_file("e/2.snap"))
@@ -185,9 +149,8 @@ test "Ctrl-C and a signal stop a write at the same file, whenever they come" wit
 test "keys that are typed during a write aren't lost" with scenarios {
   with_folders(two_files(), () => {
     process = start_review()
-    (code, _) =
-      sim.pause_at_file_operation(5, 1m, () => finish(process, "aw"), _ => process.type_text("awq"))
-    expect code == 0
+    _ = at_operation(5, process, "aw", () => process.type_text("awq"))
+    expect process.exit_code() == 0
   })
 }
 
@@ -207,11 +170,7 @@ test "exit code 0 means a match, even after a write that failed partway" with sc
     press(process, "aw")
 
     // The write that takes the change back fails, perhaps after it has changed the file.
-    call = each(0..=50)
-    main_host().edit_disk((edit disk) => disk.failing_calls = [call])
-    press(process, "rw")
-    unused = main_host().edit_disk((edit disk) => replace(edit disk.failing_calls, []))
-    if call == 50 { expect not unused.is_empty() }  // So no call was left out.
+    press_with_failing_call(process, "rw")
 
     code = finish(process, "awq")
     expect code == if read_file("e/f") == read_file("a/f") { 0 } else { 1 }
@@ -356,11 +315,7 @@ test "a disk that fails at any call never makes late output look absent" with sc
   with_folders([versions("d/f", "one", none)], () => {
     process = start_review()
     write_file("a/d/f", "one")
-    call = each(0..=50)
-    main_host().edit_disk((edit disk) => disk.failing_calls = [call])
-    press(process, "aw")
-    unused = main_host().edit_disk((edit disk) => replace(edit disk.failing_calls, []))
-    if call == 50 { expect not unused.is_empty() }  // So no call was left out.
+    press_with_failing_call(process, "aw")
     expect finish(process, "qd") == 1 and read_file("e/d/f") == "one"
   })
 }
@@ -369,14 +324,7 @@ test "an edit survives a write on a disk that can't swap" with scenarios {
   with_folders([versions("x.snap", "color", each(some("colour"), none))], () => {
     main_host().edit_disk((edit disk) => disk.supports_swaps = false)
     process = start_review()
-    operation = each(1..=60)
-    (_, edited) = sim.pause_at_file_operation(
-      operation,
-      1m,
-      () => finish(process, "awqd"),
-      _ => write_file("e/x.snap", "mine"),
-    )
-    if operation == 60 { expect edited is none }  // So no operation was left out.
+    edited = at_each_operation(60, process, "awqd", () => write_file("e/x.snap", "mine"))
     expect read_file("e/x.snap") == if edited is none { read_file("a/x.snap") } else { "mine" }
   })
 }
@@ -525,9 +473,9 @@ test "nothing is removed if Ctrl-C or a signal ends the review" with scenarios {
   with_failures(() => {
     process = start_review(failures_only)
     press(process, "aaw")
-    is_key = each(true, false)
-    if is_key { process.type_text("\x03") } else { process.signal(:term) }
-    expect process.wait_for_exit(1m) == if is_key { 130 } else { 143 }
+    stop = each(Stop.ctrl_c, :terminate)
+    stop.send(process)
+    expect process.wait_for_exit(1m) == stop.exit_code
     expect outputs() == [1, 2] and process.stdout() == ""
     for i in [1, 2] { expect read_file("e/{i}.snap") == read_file("a/{i}.snap") }
   })
@@ -584,17 +532,11 @@ test "newer output survives at whatever moment of the removal it comes" with sce
   with_failures(() => {
     process = start_review(failures_only)
     press(process, "arw")
-    operation = each(1..=70)
-    (code, edited) = sim.pause_at_file_operation(
-      operation,
-      1m,
-      () => finish(process, "q"),
-      _ => write_file("a/1.snap", "newer"),
-    )
-    if operation == 70 { expect edited is none }  // So no operation was left out.
-    expect code == 1 and read_file("a/1.snap") == if edited is none { none } else { "newer" }
+    edited = at_each_operation(70, process, "q", () => write_file("a/1.snap", "newer"))
+    expect process.exit_code() == 1
+    expect read_file("a/1.snap") == if edited is none { none } else { "newer" }
     on_machine(() => { expect io.list_names("a").size == outputs().size })
-    if operation == 1 {
+    if edited == 1 {
       expect process.stdout().lines() == [
         "e/2.snap:1: rejected: “2” → “NaN”",
         "a/1.snap: not removed: altered since it was shown",
@@ -607,7 +549,7 @@ const leave_screen = "\x1b[?1049l"
 
 test "after Ctrl-C or a signal, no removal is begun, and the rest are listed" with scenarios {
   with_failures(() => {
-    is_key = each(true, false)
+    stop = each(Stop.ctrl_c, :terminate)
     var counts_left = List<Size>()
     loop {
       for i in [1, 2] {
@@ -618,20 +560,15 @@ test "after Ctrl-C or a signal, no removal is begun, and the rest are listed" wi
       process = start_review(failures_only)
       press(process, "aw")
       operation = counts_left.size + 1
-      (_, shown) = sim.pause_at_file_operation(
-        operation,
-        1m,
-        () => press(process, "q"),
-        _ => {
-          if is_key { process.type_text("\x03") } else { process.signal(:term) }
-          process.terminal_output()
-        },
-      )
+      shown = at_operation(operation, process, "q", () => {
+        stop.send(process)
+        process.terminal_output()
+      })
 
       // The operations that follow are those of the last reading.
       if (shown else panic("the snapshots are read again")).contains(leave_screen) { break }
 
-      expect process.wait_for_exit(1m) == if is_key { 130 } else { 143 }
+      expect process.wait_for_exit(1m) == stop.exit_code
       expect process.stdout()
         == outputs().map(i => "a/{i}.snap: not removed: interrupted\n").join("")
       on_machine(() => { expect io.list_names("a").size == outputs().size })
@@ -648,14 +585,9 @@ test "nothing is removed after Ctrl-C or a signal in a write, though q came firs
   with_failures(() => {
     process = start_review(failures_only)
     press(process, "awa")
-    (keys, is_key) = (each("qw", "wq"), each(true, false))
-    _ = sim.pause_at_file_operation(
-      5,
-      1m,
-      () => press(process, keys),
-      _ => if is_key { process.type_text("\x03") } else { process.signal(:term) },
-    )
-    expect process.wait_for_exit(1m) == if is_key { 130 } else { 143 }
+    (keys, stop) = (each("qw", "wq"), each(Stop.ctrl_c, :terminate))
+    _ = at_operation(5, process, keys, () => stop.send(process))
+    expect process.wait_for_exit(1m) == stop.exit_code
     expect outputs() == [1, 2] and read_file("e/2.snap") == read_file("a/2.snap")
   })
 }
@@ -754,12 +686,7 @@ test "Ctrl-C between q and the list still gives the list, the count and 130" wit
   with_folders([versions("new.snap", none, "hello\n")], () => {
     process = start_review()
     write_file("e/new.snap", "hello\n")
-    _ = sim.pause_at_file_operation(
-      1,
-      1m,
-      () => press(process, "q"),
-      _ => process.type_text("\x03"),
-    )
+    _ = at_operation(1, process, "q", () => Stop.ctrl_c.send(process))
     expect process.wait_for_exit(1m) == 130
     expect process.stdout().lines() == [
       "e/new.snap:1: undecided: new file “hello↵”",
@@ -779,12 +706,7 @@ test "however and whenever it's stopped after q, the list is whole" with scenari
     var operation = 1
     loop {
       process = start_review(arguments)
-      (_, paused) = sim.pause_at_file_operation(
-        operation,
-        1m,
-        () => press(process, "q"),
-        _ => stop.send(process),
-      )
+      paused = at_operation(operation, process, "q", () => stop.send(process))
       if paused is none { break }
       expect process.wait_for_exit(1m) == stop.exit_code
         and process.stdout() == undisturbed.stdout()
@@ -802,12 +724,7 @@ test "Ctrl-C gives 130 even if the q before it is still waiting to be read" with
     if each(true, false) {
       process.type_text("q\x03")
     } else {
-      _ = sim.pause_at_file_operation(
-        5,
-        1m,
-        () => press(process, "awqd"),
-        _ => process.type_text("\x03"),
-      )
+      _ = at_operation(5, process, "awqd", () => Stop.ctrl_c.send(process))
     }
 
     expect process.wait_for_exit(1m) == 130 and process.stdout().contains("e/2.snap:1: undecided")
