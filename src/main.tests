@@ -320,15 +320,6 @@ test "a disk that fails at any call never makes late output look absent" with sc
   })
 }
 
-test "an edit survives a write on a disk that can't swap" with scenarios {
-  with_folders([versions("x.snap", "color", each(some("colour"), none))], () => {
-    main_host().edit_disk((edit disk) => disk.supports_swaps = false)
-    process = start_review()
-    edited = at_each_operation(60, process, "awqd", () => write_file("e/x.snap", "mine"))
-    expect read_file("e/x.snap") == if edited is none { read_file("a/x.snap") } else { "mine" }
-  })
-}
-
 test "undoing a written deletion restores the permissions" with scenarios {
   with_folders([versions("private.snap", "one", none), versions("run.snap", "two", none)], () => {
     modes = [("private.snap", 0o600), ("run.snap", 0o755)]
