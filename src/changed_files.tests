@@ -95,7 +95,7 @@ test "whatever is decided about a list's last lines, it's still a list of whole 
 }
 
 // The other files have each change alone, so that nothing is joined into a phrase.
-test "that holds if the old last line is edited too, and each new line takes one decision" {
+test "an edit to a list's old last line, and each line after it, is a decision of its own" {
   (first, old_last, c, d) = (` "a": 0`, ` "b": "old"`, ` "c": 1`, ` "d": "x"`)
   last = each(old_last, ` "b": "new"`, ` "B": "old"`, ` "b": 2`)
   layout = each(Layout.all.filter(found => found is not :hugged))  // Its lines aren't whole items.
@@ -202,7 +202,7 @@ fn rivals(short: Sentence, long: Sentence, is_removed: Bool) -> List<Versions> {
   files
 }
 
-test "that holds of an added or removed word, whatever the other files add or remove" {
+test "an added or removed word isn't cut, whatever the other files add or remove" {
   (between, is_first, is_removed) = (each(Between.all), each(false, true), each(false, true))
   for kept in Whole.all {
     for new in Whole.all {

@@ -44,6 +44,9 @@ test "the changes account for every difference, and each is one" (
   check_changes(text_of(before), text_of(after))
 }
 
-test "the same holds of any bytes" (before: List<u8>, after: List<u8>) {
+test "the changes between any bytes account for every difference" (
+  before: List<u8>,
+  after: List<u8>,
+) {
   check_changes(before, after)
 }

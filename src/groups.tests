@@ -58,7 +58,7 @@ test "a renamed word is one group, whatever surrounds it" (texts: List<List<(Wor
   expect summary(comparison_of(files)) == expected
 }
 
-test "that holds in a long table whose rows repeat" {
+test "a renamed word is one group in a long table whose rows repeat" {
   var rng = random.new(1)
   table_text = List
     .filled_by(3000, _ => {
@@ -72,7 +72,7 @@ test "that holds in a long table whose rows repeat" {
   expect found.size == if heading.is_empty() { 1 } else { 2 }
 }
 
-test "it also holds if the table gains a row in its middle" {
+test "a renamed word is one group in a table that also gains a row in its middle" {
   var rng = random.new(1)
   rows = List.filled_by(each(30, 3000), _ => {
     List.filled_by(3, _ => Word.all[rng.below(3)].text).join(",") + "\n"
@@ -129,7 +129,7 @@ test "a word that becomes two is one group, whether or not a space follows it" {
   expect summary(comparison_of(files)) == ["text True>not False 2 in 2"]
 }
 
-test "that holds if the diff finds the same bracket twice in one change" {
+test "a word that becomes a phrase is one group, though the diff finds its brackets twice" {
   texts = ["a = word\n", "b = word))((\n", "c = word))((\n"]
   files = texts.map(text => versions(text, text, text.replace("word", "f)()g(h")))
   expect summary(comparison_of(files)) == ["text word>f)()g(h 3 in 3"]

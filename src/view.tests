@@ -139,7 +139,7 @@ test "keys decide what's selected on the screen, and the files show just that" (
   check_with_onlooker(snapshots.first_items(4), steps)
 }
 
-test "that holds in a review with a family, folded or not" (
+test "keys decide what's selected in a review with a family, folded or not" (
   snapshots: List<Snapshot>,
   steps: List<Step>,
 ) {
