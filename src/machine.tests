@@ -2,6 +2,7 @@
 import io
 import sim
 import tasks
+import extra/tui
 import server/scenarios { HostProcess, becomes_true, main_host, start_command }
 import ./changed_files { Versions }
 import ./disks { DiskKind }
@@ -40,6 +41,13 @@ pub fn start_review(arguments: Str = "e a") -> HostProcess {
   process = start_command(arguments, has_piped_output: true, has_terminal: true)
   expect becomes_true(5s, () => process.terminal_output().contains("undecided"))
   process
+}
+
+// What the terminal shows, with one space between words.
+pub fn screen(process: HostProcess) -> Text {
+  var pane = tui.Pane.new(80, 24, 0)
+  _ = pane.push(process.terminal_output().bytes)
+  pane.frame(0).text().lines().map(line => line.words().list().join(" ")).join("\n")
 }
 
 // Types some keys, and gives the program time to act on them.

@@ -157,6 +157,19 @@ test "nothing is removed if Ctrl-C or a signal ends the review" with scenarios {
   })
 }
 
+test "output that was approved before Ctrl-C stays, and matches in the next run" with scenarios {
+  with_folders([versions("0.snap", "color\n", "colour\n")], () => {
+    process = start_review(failures_only)
+    press(process, "aw")
+    expect read_file("e/0.snap") == "colour\n" and finish(process, "\x03") == 130
+
+    // This run has no terminal, so it would fail if it tried to show a screen.
+    expect run_command(failures_only)
+      == CommandResult { stderr: "1 file unchanged, 0 updated, 0 differences to investigate\n" }
+    expect read_file("a/0.snap") == "colour\n"
+  })
+}
+
 test "nothing is removed after Ctrl-C or a signal in a write, though q came first" with scenarios {
   with_failures(() => {
     process = start_review(failures_only)

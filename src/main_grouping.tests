@@ -1,9 +1,8 @@
 // What the real main puts in one passage, one group and one family, and what it then writes.
-import extra/tui
 import server/scenarios { read_file, read_file_bytes, write_file }
 import ./changed_files { Versions }
-import ./machine { finish, start_review, with_folders }
-import ./samples { chunk_files, price_files, versions }
+import ./machine { finish, press, screen, start_review, with_folders }
+import ./samples { chunk_files, price_files, snapshots, versions }
 
 // The files 0.snap to 11.snap. N stands for each one's number.
 fn dozen(before: Str, after: Str) -> List<Versions> {
@@ -21,9 +20,7 @@ fn all_hold(text: Str) -> Bool {
 fn check_stray(usual: (Str, Str), stray: (Str, Str), rows: [Str]) {
   with_folders(dozen(usual.0, usual.1) + [versions("odd.snap", stray.0, stray.1)], () => {
     process = start_review()
-    var pane = tui.Pane.new(80, 24, 0)
-    _ = pane.push(process.terminal_output().bytes)
-    for text in ["Group 1 of 2", " odd "] + rows { expect pane.frame(0).text().contains(text) }
+    for text in ["Group 1 of 2", " odd "] + rows { expect screen(process).contains(text) }
 
     expect finish(process, "awq") == 1 and all_hold(usual.1) and read_file("e/odd.snap") == stray.0
     expect process.stdout().lines().size == 1 and process.stdout().starts_with("e/odd.snap:1: ")
@@ -85,6 +82,34 @@ test "a decimal number isn't cut to make a stray change like the rest" with scen
   check_stray(("[1.7]\n", "[1.6, 1.7]\n"), ("[2.6]\n", "[2.6, 1.6]\n"), [
     "12× add “1.6, ”", " 1× add “, 1.6”",
   ])
+}
+
+test "a comma ends a number" with scenarios {
+  with_folders(snapshots([("page 1", "page 2"), ("total 1,200", "total 2,200")]), () => {
+    shown = screen(start_review())
+    expect shown.contains("Group 1 of 1") and shown.contains(" 2× “1” → “2” ")
+  })
+}
+
+test "a group is odd at a tenth of the largest, and not above" with scenarios {
+  texts: List<(Text, Text)> = List.filled(20, ("color", "colour"))
+    + List.filled(3, ("red", "blue"))
+    + List.filled(2, ("on", "off"))
+  with_folders(snapshots(texts), () => {
+    shown = screen(start_review())
+    expect shown.contains("Group 1 of 3") and shown.count("odd") == 1
+    expect shown.contains(" 2× “on” → “off” odd ")
+  })
+}
+
+test "a minus sign isn't part of a number, so -50 to -53 is in the family +3" with scenarios {
+  files = snapshots([("n 10", "n 13"), ("n 20", "n 23"), ("n 30", "n 33"), ("n -50", "n -53")])
+  with_folders(files, () => {
+    process = start_review()
+    press(process, "f")
+    shown = screen(process)
+    expect shown.contains("Row 1 of 1") and shown.contains(" 4× numbers +3 4 groups ")
+  })
 }
 
 test "accepting two families leaves the one real regression" with scenarios {

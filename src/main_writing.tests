@@ -5,7 +5,7 @@ import server/scenarios { main_host, read_file, remove_file, write_file }
 import ./changed_files { Versions }
 import ./disks { DiskKind }
 import ./machine {
-  at_each_operation, finish, on_machine, press, press_with_failing_call, start_review,
+  at_each_operation, finish, on_machine, press, press_with_failing_call, screen, start_review,
   use_machine_disk, with_folders,
 }
 import ./samples { two_files, versions }
@@ -76,6 +76,42 @@ test "an edit survives at whatever moment of a write it comes" with scenarios {
     expect read_file("e/f") == if edited is none { read_file("a/f") } else { "mine" }
     expect main_host()
       .edit_disk(disk => not disk.files.any((name, _) => name.contains(".snapreview")))
+  })
+}
+
+test "of two files that were altered, the screen names the first, and the list both"
+    with scenarios {
+  with_folders([0, 1, 2].map(i => versions("{i}.snap", "color\n", "colour\n")), () => {
+    process = start_review()
+    for i in [0, 2] { write_file("e/{i}.snap", "mine") }
+    press(process, "aw")
+    expect screen(process)
+      .contains("Wrote 1 file. Not written: 0.snap: altered since it was shown (and 1 more)")
+
+    expect finish(process, "qd") == 1
+    expect [0, 1, 2].map(i => read_file("e/{i}.snap")) == ["mine", "colour\n", "mine"]
+    status = "accepted but not written (altered since it was shown)"
+    expect process.stdout()
+      == [0, 2].map(i => "e/{i}.snap:1: {status}: “color” → “colour”\n").join("")
+  })
+}
+
+test "another hard link to a snapshot keeps the old text" with scenarios {
+  with_folders([versions("0.snap", "color\n", "colour\n")], () => {
+    on_machine(() => file_details.make_hard_link("e/0.snap", "other"))
+    expect finish(start_review(), "awq") == 0
+    expect read_file("e/0.snap") == "colour\n" and read_file("other") == "color\n"
+  })
+}
+
+test "what was shown is written, though output changes or arrives meanwhile" with scenarios {
+  with_folders([versions("0.snap", "color\n", "colour\n")], () => {
+    process = start_review()
+    write_file("a/0.snap", "newer\n")
+    write_file("a/late.snap", "late\n")
+    expect finish(process, "awq") == 0 and process.stdout() == ""
+    expect read_file("e/0.snap") == "colour\n"
+    on_machine(() => { expect io.list_names("e") == ["0.snap"] })
   })
 }
 
@@ -158,6 +194,15 @@ test "taking back a new file removes it, though its actual output is there" with
     press(process, "aw")
     expect read_file("e/new.snap") == "one"
     expect finish(process, "uwq") == 1 and read_file("e/new.snap") is none
+  })
+}
+
+test "taking back a new file leaves the folder that was made for it" with scenarios {
+  with_folders([versions("sub/new.snap", none, "hello\n")], () => {
+    process = start_review()
+    expect finish(process, "awuwq") == 1
+    expect process.stdout() == "e/sub/new.snap:1: undecided: new file “hello↵”\n"
+    on_machine(() => { expect io.list_names("e/sub") == [] })
   })
 }
 
