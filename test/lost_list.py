@@ -1,54 +1,27 @@
 #!/usr/bin/env python3
 """Sends the built program's list to places that can't take it, which the simulated machine lacks."""
-import fcntl
 import os
-import pty
 import resource
-import select
 import signal
-import struct
 import subprocess
-import termios
 from pathlib import Path
+
+from running import Review, fill
 
 command = [os.environ["PROGRAM"], "e", "a"]
 complaint = b"snapreview: can't print the list"
 full_disk = os.open("/dev/full", os.O_WRONLY)
 
 
-def review(output, keys="", stop=None):
+def review_into(output, keys="", stop=None):
     """Reviews one passage. Returns the exit code, and whether it said that the list was lost."""
-    for folder, text in [("e", "color"), ("a", "colour")]:
-        Path(folder).mkdir(exist_ok=True)
-        Path(folder, "x.snap").write_text(text)
-
-    keyboard, terminal = pty.openpty()
-    fcntl.ioctl(terminal, termios.TIOCSWINSZ, struct.pack("4H", 24, 100, 0, 0))
-    program = subprocess.Popen(
-        command,
-        stdin=terminal,
-        stdout=output,
-        stderr=terminal,
-        start_new_session=True,
-        preexec_fn=lambda: fcntl.ioctl(0, termios.TIOCSCTTY, 0),
-    )
-
-    def wait_for(text):
-        shown = b""
-        while text not in shown:
-            assert select.select([keyboard], [], [], 60)[0], (text, shown)
-            shown += os.read(keyboard, 65536)
-        return shown
-
-    try:
-        wait_for(b"undecided")
-        os.write(keyboard, keys.encode())
+    fill("e", ["x.snap"], "color")
+    fill("a", ["x.snap"], "colour")
+    with Review('exec "$PROGRAM" e a', "undecided", output) as review:
         if stop:
-            program.send_signal(stop)
-        has_complained = complaint in wait_for(b"to investigate")
-        return program.wait(60), has_complained
-    finally:
-        program.kill()
+            review.process.send_signal(stop)
+        review.press(keys, "to investigate")
+        return review.exit_code(), complaint in review.shown
 
 
 def list_only(output, **options):
@@ -65,10 +38,10 @@ def expect(found, wanted):
     assert found == wanted, found
 
 
-expect(review(full_disk, "q"), (3, True))
-expect(review(full_disk, "awq"), (0, False))
-expect(review(full_disk, "\x03"), (130, True))
-expect(review(full_disk, stop=signal.SIGTERM), (-signal.SIGTERM, True))
+expect(review_into(full_disk, "q"), (3, True))
+expect(review_into(full_disk, "awq"), (0, False))
+expect(review_into(full_disk, "\x03"), (130, True))
+expect(review_into(full_disk, stop=signal.SIGTERM), (-signal.SIGTERM, True))
 
 # Wherever a short or a long list is cut off, exit code 1 means that all of it arrived.
 Path("e/x.snap").write_text("colour")
@@ -94,4 +67,4 @@ for count in [1, 3000]:
     expect(list_only(writer), (-signal.SIGPIPE, False))
     expect(list_only(writer, restore_signals=False), (141, False))
 
-expect(review(writer, stop=signal.SIGTERM), (-signal.SIGTERM, False))
+expect(review_into(writer, stop=signal.SIGTERM), (-signal.SIGTERM, False))

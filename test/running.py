@@ -17,9 +17,13 @@ def fill(folder, names, text):
 
 
 class Review:
-    """A shell command on a terminal of its own. It's open once it shows its first group."""
+    """A shell command on a terminal of its own. It's open once it shows the text `opening`.
 
-    def __init__(self, command='exec "$PROGRAM" e a > list.txt'):
+    Its standard output goes to that terminal too, unless `output` is another file descriptor.
+    """
+
+    def __init__(self, command='exec "$PROGRAM" e a > list.txt', opening="Group 1 of", output=None):
+        self.opening = opening
         self.keyboard, self.terminal = pty.openpty()
         fcntl.ioctl(self.terminal, termios.TIOCSWINSZ, struct.pack("4H", 24, 100, 0, 0))
         self.first_mode = termios.tcgetattr(self.terminal)
@@ -27,14 +31,14 @@ class Review:
         self.process = subprocess.Popen(
             ["bash", "-o", "pipefail", "-c", command],
             stdin=self.terminal,
-            stdout=self.terminal,
+            stdout=self.terminal if output is None else output,
             stderr=self.terminal,
             start_new_session=True,
             preexec_fn=lambda: fcntl.ioctl(0, termios.TIOCSCTTY, 0),
         )
 
     def __enter__(self):
-        self.press("", "Group 1 of")
+        self.press("", self.opening)
         return self
 
     def __exit__(self, *_):
