@@ -40,15 +40,19 @@ pub fn App.family(self) -> Size? {
 // The list on show.
 pub fn App.rows(self) -> List<Row> {
   if @screen is :family and @family() is some(number) {
-    return @review.families.all[number].groups.map(at => Row.group(at))
+    return @review.families.all[number].groups.map(at => Row.group_at(at))
   }
 
   if @is_folded { return @review.families.folded }
-  List.filled_by(@review.comparison.groups.size, at => Row.group(at))
+  List.filled_by(@review.comparison.groups.size, at => Row.group_at(at))
 }
 
 pub fn App.row(self) -> Row {
-  if @screen is :groups and @family() is some(number) { :family(number) } else { :group(@group_at) }
+  if @screen is :groups and @family() is some(number) {
+    :family(number)
+  } else {
+    :group_at(@group_at)
+  }
 }
 
 pub fn App.row_at(self) -> Size {
@@ -62,7 +66,7 @@ pub fn App.passages(self, row: Row) -> read Group {
 pub fn App.select(edit self, row: Row) {
   @group_at = match row {
     :family(number) => @review.families.all[number].groups[0]
-    :group(at) => at
+    :group_at(at) => at
   }
 }
 
@@ -123,7 +127,7 @@ pub fn App.decide(edit self, verdict: Verdict) {
 
   // On a group's row, it's the passages which make the change that's shown, apart from those with
   // a verdict of their own. Clearing gives them their family's verdict.
-  claim if old @screen is :groups | :family and (old self).row() is :group(_) {
+  claim if old @screen is :groups | :family and (old self).row() is :group_at(_) {
     every id in 0..comparison.places.size {
       is_shown = comparison.change(id) == comparison.summary(old @group_at).change
       given = if verdict is :undecided {
@@ -162,7 +166,7 @@ pub fn App.decide(edit self, verdict: Verdict) {
 fn App.decide_row(edit self, verdict: Verdict) {
   match @row() {
     :family(number) => @review.decide(:family(number), verdict)
-    :group(_) => @decide_group(@group().number, verdict)
+    :group_at(at) => @decide_group(@review.comparison.groups[at].number, verdict)
   }
 
   if verdict is :undecided { return }

@@ -4,7 +4,8 @@ import ./changed_files { ChangedFile, is_binary, line_breaks }
 import ./styles
 import ./wording { clipped, ending, long_shared_start }
 
-pub type Row = List<Run>
+// What's drawn across one row of the terminal.
+pub type StyledLine = List<Run>
 
 pub data Room {
   columns: Size,
@@ -12,7 +13,7 @@ pub data Room {
   changed_lines: Size,  // for each of the two versions
 }
 
-pub fn rows(file: ChangedFile, index: Size, room: Room) -> List<Row> {
+pub fn rows(file: ChangedFile, index: Size, room: Room) -> List<StyledLine> {
   removed = file.patch.removed(index)
   added = file.patch.added(index)
   if is_binary(file.patch.before) or is_binary(file.patch.after) {
@@ -54,11 +55,11 @@ fn version_rows(
   trail: Str,
   style: Style,
   room: Room,
-) -> List<Row> {
+) -> List<StyledLine> {
   if lead.is_empty() and change.is_empty() and trail.is_empty() { return [] }
 
   mark = Run { text: sign, style: Style { color: style.color } }
-  var found = List<Row>(), row: Row = [mark, Run { text: lead }], rest = change
+  var found = List<StyledLine>(), row: StyledLine = [mark, Run { text: lead }], rest = change
   loop {
     line_size = min(rest.find_or_end('\n') + 1, rest.size)
     row.push(Run { text: clipped(rest[..line_size], room.columns), style })
@@ -78,13 +79,13 @@ fn version_rows(
   found + [row]
 }
 
-fn context_row(line: [u8], room: Room) -> Row {
+fn context_row(line: [u8], room: Room) -> StyledLine {
   [Run { text: "  " + clipped(line, room.columns), style: styles.muted }]
 }
 
 // The whole lines at the end of a text.
-fn lines_above(text: [u8], room: Room) -> List<Row> {
-  var found = List<Row>(), end = text.find_last('\n')
+fn lines_above(text: [u8], room: Room) -> List<StyledLine> {
+  var found = List<StyledLine>(), end = text.find_last('\n')
   while found.size < room.context_lines and end is some(line_end) {
     end = text[..line_end].find_last('\n')
     found.insert(0, context_row(text[(end else -1) + 1..line_end], room))
@@ -93,8 +94,8 @@ fn lines_above(text: [u8], room: Room) -> List<Row> {
   found
 }
 
-fn lines_below(text: [u8], room: Room) -> List<Row> {
-  var found = List<Row>(), rest = text
+fn lines_below(text: [u8], room: Room) -> List<StyledLine> {
+  var found = List<StyledLine>(), rest = text
   while found.size < room.context_lines and not rest.is_empty() {
     (line, later) = rest.cut('\n')
     found.push(context_row(line, room))

@@ -9,7 +9,7 @@ pub data Family {
 }
 
 // A row of a list is a family, by its number, or a group, by its position in the unfolded list.
-pub type Row = family(Size) | group(Size)
+pub type Row = family(Size) | group_at(Size)
 
 pub type Families {
   pub readonly all: List<Family>,       // by number
@@ -90,7 +90,7 @@ proof fn on_one_row(
   prove every other, listed in comparison.groups { listed.members.has(id) == (other == at) }
   prove every family in all { family.passages.members.has(id) == family.groups.has(at) }
 
-  own: Row = if family_of[group] is some(number) { :family(number) } else { :group(at) }
+  own: Row = if family_of[group] is some(number) { :family(number) } else { :group_at(at) }
   prove rows.has(own)
 }
 
@@ -216,7 +216,7 @@ fn folded_rows(groups: [Group], all: [Family], family_of: [Size?]) -> List<Row> 
     if family_of[group.number] is some(number) {
       if all[number].groups[0] == at { rows.push(:family(number)) }
     } else {
-      rows.push(:group(at))
+      rows.push(:group_at(at))
     }
   }
 
@@ -235,12 +235,12 @@ spec fn are_rows_before(
   (every row in rows {
     match row {
       :family(number) => number < all.size and all[number].groups[0] < end
-      :group(at) => at < end and family_of[groups[at].number] is none
+      :group_at(at) => at < end and family_of[groups[at].number] is none
     }
   })
     and (every number, family in all { family.groups[0] >= end or rows.has(:family(number)) })
     and (every at in 0..end {
-      family_of[groups[at].number] is not none or rows.has(:group(at))
+      family_of[groups[at].number] is not none or rows.has(:group_at(at))
     })
     and every j in 0..rows.size {
       every i in 0..j { rows[i] != rows[j] }
@@ -250,6 +250,6 @@ spec fn are_rows_before(
 pub fn Row.passages(self, groups: [Group], families: [Family]) -> read Group {
   match self {
     :family(number) => families[number].passages
-    :group(at) => groups[at]
+    :group_at(at) => groups[at]
   }
 }

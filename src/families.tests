@@ -9,7 +9,7 @@ fn folded(take files: List<Versions>) -> List<Text> {
   families.folded.map(row => {
     words = match row {
       :family(number) => wording.describe_pattern(families.all[number].pattern, 40)
-      :group(at) => wording.describe(comparison.summary(at).change, 40)
+      :group_at(at) => wording.describe(comparison.summary(at).change, 40)
     }
 
     passages = row.passages(comparison.groups, families.all)

@@ -11,8 +11,8 @@ pub data Place { file: Size, index: Size }
 pub data Change { kind: Kind, removed: [u8], added: [u8] }
 
 pub data Group {
-  number: Size,
-  members: List<PassageId>,   // those in the rarest surroundings come first
+  number: Size,  // in the order in which groups were found, so not its position in the list
+  members: List<PassageId>,  // those in the rarest surroundings come first
   examples: List<PassageId>,  // one for each of the surroundings, the commonest first
   file_count: Size,
 }

@@ -197,7 +197,7 @@ fn list_what_is_left(
       }
   }
 
-  claim any recheck.changed_files(_, _) returned changed {
+  claim any recheck.find_altered(_, _) returned changed {
     any print_list(listed_app, listed, _, _) returned count {
       identical(listed_app.review, app.review)
         and listed_app.not_removed == app.not_removed
@@ -209,7 +209,7 @@ fn list_what_is_left(
   // A signal waits for this reading, as it does for the screen.
   expected = options.expected.path()
   (changed, received) = sockets.until_signal([:term, :hup, :quit], time_to_stop, () => {
-    tasks.uncanceled(forever, () => recheck.changed_files(app.review, expected))
+    tasks.uncanceled(forever, () => recheck.find_altered(app.review, expected))
   })
 
   if received is some(signal) { Signals.exit_with_signal(signal) }

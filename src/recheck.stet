@@ -7,7 +7,7 @@ import ./review { Review }
 
 // Returns the files that don't hold what the review last knew them to. It leaves out those that
 // still need writing, which are on the list anyway.
-pub fn changed_files(review: Review, expected: Path) -> List<Skipped> {
+pub fn find_altered(review: Review, expected: Path) -> List<Skipped> {
   claim every file, shown in review.comparison.files {
     review.needs_writing(file)
       or (any entry in result { entry.name == shown.name })

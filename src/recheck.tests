@@ -24,7 +24,7 @@ fn write_all(edit review: Review) {
 }
 
 fn changed_names(review: Review) -> List<Text> {
-  changed_files(review, "e").map(entry => copy entry.name)
+  find_altered(review, "e").map(entry => copy entry.name)
 }
 
 test "a file that's edited is found, whether or not it was written" {

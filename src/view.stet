@@ -2,8 +2,8 @@
 import extra/term_ui as ui
 import extra/tui { Frame, Run, Style }
 import ./app { App }
-import ./excerpt { Room, Row }
-import ./families
+import ./excerpt { Room, StyledLine }
+import ./families { Row }
 import ./groups { Comparison, Group, PassageId }
 import ./review { Tally }
 import ./styles { bad, good, muted, strong, unusual }
@@ -116,7 +116,7 @@ fn examples_panel(comparison: Comparison, group: Group) {
       Room { columns: frame.columns, context_lines: 0, changed_lines: 3 }
     }
 
-    var rows = List<Row>()
+    var rows = List<StyledLine>()
     for turn in 0..count {
       id = group.examples[if turn == 0 { 0 } else if turn == 1 { count - 1 } else { turn - 1 }]
       example = passage_rows(comparison, id, room)
@@ -141,14 +141,14 @@ fn location(comparison: Comparison, id: PassageId) -> Text {
   "{wording.visible(file.name)}:{file.lines[comparison.places[id].index]}"
 }
 
-fn passage_rows(comparison: Comparison, id: PassageId, room: Room) -> List<Row> {
+fn passage_rows(comparison: Comparison, id: PassageId, room: Room) -> List<StyledLine> {
   var rows = excerpt.rows(comparison.file_of(id), comparison.places[id].index, room)
   rows.insert(0, [Run { text: location(comparison, id), style: styles.file_name }])
   rows
 }
 
 // Inside a family, a star marks a group that has a verdict of its own.
-fn list_row(app: App, row: families.Row, largest: Group, columns: Size) {
+fn list_row(app: App, row: Row, largest: Group, columns: Size) {
   passages = app.passages(row)
   count_width = largest.members.size.with_commas().size
   ui.row(gap: 1, () => {
@@ -169,9 +169,9 @@ fn list_row(app: App, row: families.Row, largest: Group, columns: Size) {
   })
 }
 
-fn row_wording(app: App, row: families.Row, columns: Size) -> Text {
+fn row_wording(app: App, row: Row, columns: Size) -> Text {
   match row {
-    :group(at) =>
+    :group_at(at) =>
       wording.describe(app.review.comparison.summary(at).change, max(columns / 2 - 20, 10))
     :family(number) => {
       // Two quotations have to leave room for the count of groups.

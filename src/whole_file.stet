@@ -1,7 +1,7 @@
 // Draws all of a file with each of its passages in full, as in "a [-red-]{+blue+} hat".
 import extra/tui { Run, Style }
 import ./changed_files { ChangedFile }
-import ./excerpt { Row }
+import ./excerpt { StyledLine }
 import ./styles
 import ./wording { visible }
 
@@ -9,7 +9,7 @@ import ./wording { visible }
 const max_row_bytes = 1000
 
 pub data Page {
-  rows: List<Row> = [[]],
+  rows: List<StyledLine> = [[]],
   marked_row: Size = 0,   // where the passage that's being inspected starts
   marked_byte: Size = 0,  // and where it starts in that row
   last_row_bytes: Size = 0,
