@@ -5,10 +5,14 @@ import system { FileKind }
 import ./changed_files { Versions }
 import ./guarded
 
-// A name that couldn't be compared. Nothing at or below it is ever written.
-pub data Skipped { name: Text, reason: Text }
+// A name that the list gives as not compared, and why.
+pub data NotCompared { name: Text, reason: Text }
 
-pub data Scan { differing: List<Versions> = [], equal_count: Size = 0, skipped: List<Skipped> = [] }
+pub data Scan {
+  differing: List<Versions> = [],
+  equal_count: Size = 0,
+  skipped: List<NotCompared> = [],  // Nothing at or below these names is ever written.
+}
 
 // Whether they're one folder, or one is inside the other.
 pub fn overlap(expected: Path, actual: Path) -> Bool {
@@ -34,8 +38,8 @@ pub fn scan(expected: Path, actual: Path, failures_only: Bool = false) -> Scan {
 
     kinds = (in_expected.get(name), in_actual.get(name))
     versions = {
-      if is_leftover(name) { fail NotCompared { reason: "left by an interrupted write" } }
-      if unreadable.get(name) is some(reason) { fail NotCompared { reason } }
+      if is_leftover(name) { fail Obstacle { reason: "left by an interrupted write" } }
+      if unreadable.get(name) is some(reason) { fail Obstacle { reason } }
       if is_folder(kinds.0, kinds.1) { continue }
       Versions {
         name,
@@ -43,7 +47,7 @@ pub fn scan(expected: Path, actual: Path, failures_only: Bool = false) -> Scan {
         actual: if kinds.1 is none { none } else { contents(actual, "actual", name) },
       }
     } catch e {
-      found.skipped.push(Skipped { name, reason: e.reason })
+      found.skipped.push(NotCompared { name, reason: e.reason })
       skipped_names.add(name)
       continue
     }
@@ -58,7 +62,8 @@ pub fn scan(expected: Path, actual: Path, failures_only: Bool = false) -> Scan {
   found
 }
 
-type NotCompared { reason: Text }
+// Why a name is skipped.
+type Obstacle { reason: Text }
 
 // Lists a tree, and adds the folders that it can't enter to `unreadable`, each with the reason.
 fn entries(folder: Path, side: Str, edit unreadable: Map<Text, Text>) -> Map<Text, FileKind> {
@@ -98,15 +103,15 @@ fn is_folder(expected: FileKind?, actual: FileKind?) -> Bool {
     (some(:file) | none, some(:file) | none) => false
     (some(:folder) | none, some(:folder) | none) => true
     (some(:file | :folder), some(:file | :folder)) => {
-      fail NotCompared { reason: "a file on one side and a folder on the other" }
+      fail Obstacle { reason: "a file on one side and a folder on the other" }
     }
-    else => fail NotCompared { reason: "a link or a special file" }
+    else => fail Obstacle { reason: "a link or a special file" }
   }
 }
 
 fn contents(folder: Path, side: Str, name: Str) -> List<u8> {
   path = folder.inside(name) else panic("a listing has only plain relative names")
-  io.read(path) catch e { fail NotCompared { reason: unreadable_reason(side, e) } }
+  io.read(path) catch e { fail Obstacle { reason: unreadable_reason(side, e) } }
 }
 
 fn unreadable_reason(side: Str, e: io.Error) -> Text {

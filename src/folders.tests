@@ -141,7 +141,11 @@ test "whatever an interrupted write left, on either side, gets one line" {
   }
 
   expect scan("e", "a") == Scan {
-    skipped: if is_there { [Skipped { name, reason: "left by an interrupted write" }] } else { [] },
+    skipped: if is_there {
+      [NotCompared { name, reason: "left by an interrupted write" }]
+    } else {
+      []
+    },
   }
 }
 

@@ -185,7 +185,7 @@ fn print_count(review: Review, equal_count: Size, left: Size) {
 // Returns the number of lines that it printed.
 fn list_what_is_left(
   app: App,
-  skipped: [folders.Skipped],
+  skipped: [folders.NotCompared],
   options: Options,
   edit trap: CtrlCTrap,
 ) -> Size {
@@ -219,7 +219,7 @@ fn list_what_is_left(
 // Returns the number of lines.
 fn print_list(
   app: App,
-  skipped: [folders.Skipped],
+  skipped: [folders.NotCompared],
   options: Options,
   edit trap: CtrlCTrap,
 ) -> Size {

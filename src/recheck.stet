@@ -2,12 +2,12 @@
 // can be wrong, if a file was edited afterwards or the disk failed after a write had changed it. So
 // the files are read once more at the end.
 import io { Folder }
-import ./folders { Skipped }
+import ./folders { NotCompared }
 import ./review { Review }
 
-// Returns the files that don't hold what the review last knew them to. It leaves out those that
-// still need writing, which are on the list anyway.
-pub fn find_altered(review: Review, expected: Path) -> List<Skipped> {
+// Returns the files that don't hold what was shown, or what the review last wrote there. It leaves
+// out those that still need writing, which are on the list anyway.
+pub fn find_altered(review: Review, expected: Path) -> List<NotCompared> {
   claim every file, shown in review.comparison.files {
     review.needs_writing(file)
       or (any entry in result { entry.name == shown.name })
@@ -21,7 +21,7 @@ pub fn find_altered(review: Review, expected: Path) -> List<Skipped> {
     }
   }
 
-  var found = List<Skipped>(), listings = Listings {}
+  var found = List<NotCompared>(), listings = Listings {}
   for file, shown in review.comparison.files {
     if review.needs_writing(file) { continue }
     is_as_known = if review.last_known(file) is some(contents) {
@@ -31,7 +31,7 @@ pub fn find_altered(review: Review, expected: Path) -> List<Skipped> {
     }
 
     if not is_as_known {
-      found.push(Skipped { name: shown.name, reason: "changed during the review" })
+      found.push(NotCompared { name: shown.name, reason: "changed during the review" })
     }
   }
 

@@ -1,7 +1,7 @@
 // The list to investigate: every difference that's left, one on each line.
 import ./changed_files { line_breaks }
 import ./clearing { NotRemoved }
-import ./folders { Skipped }
+import ./folders { NotCompared }
 import ./groups { PassageId }
 import ./review { Review }
 import ./wording { describe, visible }
@@ -28,23 +28,23 @@ pub fn unsettled(review: Review) -> List<PassageId> {
 pub fn to_investigate(
   review: Review,
   refused: Map<Size, Text>,
-  skipped: [Skipped],
+  not_compared: [NotCompared],
   expected_folder: Str,
 ) -> List<Text> {
   // There's a line for each passage that's left and each name that wasn't compared, and no other.
-  claim result.size == unsettled(review).size + skipped.size
+  claim result.size == unsettled(review).size + not_compared.size
   claim every id in unsettled(review) {
     current_lines(review).get(id) is some(line)
       and result.has(passage_line(review, refused, expected_folder, id, line))
   }
 
-  claim every entry in skipped { result.has(skipped_line(expected_folder, entry)) }
+  claim every entry in not_compared { result.has(not_compared_line(expected_folder, entry)) }
 
   line_of = current_lines(review)
   var ids = unsettled(review)
   ids.sort_by_int(id => review.comparison.group_of[id])
   ids.map(id => passage_line(review, refused, expected_folder, id, line_of[id]))
-    + skipped.map(entry => skipped_line(expected_folder, entry))
+    + not_compared.map(entry => not_compared_line(expected_folder, entry))
 }
 
 fn passage_line(
@@ -61,7 +61,7 @@ fn passage_line(
   "{path}:{line}: {status(review, refused, id)}: {change}"
 }
 
-fn skipped_line(folder: Str, entry: Skipped) -> Text {
+fn not_compared_line(folder: Str, entry: NotCompared) -> Text {
   claim result.starts_with(shown_path(folder, entry.name))
 
   "{shown_path(folder, entry.name)}: not compared: {entry.reason}"

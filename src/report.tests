@@ -5,7 +5,7 @@ test "all that isn't accepted and written is listed, with the reason" {
   review.decide(:group(0), :accepted)
   review.decide(:passage(3), :rejected)
   review.mark_written(0)
-  skipped = [Skipped { name: "odd\nname", reason: "a link" }]
+  skipped = [NotCompared { name: "odd\nname", reason: "a link" }]
   expect to_investigate(review, Map.of_pairs([(1, "altered")]), skipped, "e/") == [
     `e/sub/b.snap:1: accepted but not written (altered): “color” → “colour”`,
     `e/sub/b.snap:2: rejected: “color” → “colour”`,
