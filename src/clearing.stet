@@ -41,7 +41,7 @@ pub fn remove_approved(review: Review, expected: Path, actual: Path) -> List<Not
     remove_output(shown.name, shown.patch.after, expected, actual) catch e {
       reason: Text = match e {
         Refusal(refusal) => refusal.reason
-        io.Error(failure) if failure.reason is :changed => "altered since it was shown"
+        io.Error(failure) if failure.reason is :changed => guarded.altered_reason
         io.Error(failure) => "{failure.reason}"
       }
 

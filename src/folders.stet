@@ -3,6 +3,7 @@ import file_trees
 import io
 import system { FileKind }
 import ./changed_files { Versions }
+import ./file_names { own_name }
 import ./guarded
 
 // A name that the list gives as not compared, and why.
@@ -82,14 +83,9 @@ fn is_leftover(name: Str) -> Bool {
   guarded.is_spare(own_name(name)) or file_trees.is_unfinished(own_name(name))
 }
 
-fn own_name(name: Str) -> Str {
-  (first, last) = name.cut_last('/')
-  last else first
-}
-
 fn is_below_any(name: Str, folders: Set<Text>) -> Bool {
   var rest = name
-  while rest.cut_last('/') is (parent, some(_)) {
+  while file_names.parent(rest) is some(parent) {
     if folders.has(parent) { return true }
     rest = parent
   }

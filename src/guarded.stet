@@ -6,8 +6,12 @@
 import codec
 import file_details
 import io { Folder }
+import ./file_names
 
 const spare_prefix = ".snapreview-"
+
+// What the user is told when `change` fails with `changed`.
+pub const altered_reason = "altered since it was shown"
 
 // A file's read, write and execute bits.
 pub type Permissions = Int where 0 <= it <= 0o777
@@ -117,7 +121,7 @@ fn create(folder: Folder, name: Str, contents: [u8], permissions: Permissions?) 
     replacing is none and mode == permissions
   }
 
-  if name.cut_last('/') is (parent, some(_)) { folder.make_folders(parent) }
+  if file_names.parent(name) is some(parent) { folder.make_folders(parent) }
   spare = spare_beside(name)
   file = folder.create_new(spare, replacing: none, mode: permissions)
   {
@@ -285,5 +289,5 @@ fn check(folder: Folder, name: Str, seen: [u8]) {
 
 fn spare_beside(name: Str) -> Text {
   own_name = spare_prefix + codec.hex(Random.bytes(8))
-  if name.cut_last('/') is (parent, some(_)) { "{parent}/{own_name}" } else { own_name }
+  if file_names.parent(name) is some(parent) { "{parent}/{own_name}" } else { own_name }
 }

@@ -2,6 +2,7 @@
 // can be wrong, if a file was edited afterwards or the disk failed after a write had changed it. So
 // the files are read once more at the end.
 import io { Folder }
+import ./file_names
 import ./folders { NotCompared }
 import ./review { Review }
 
@@ -74,12 +75,7 @@ fn is_absent(folder: Path, name: Str, edit listings: Listings) -> Bool {
 type Listings { by_parent: Map<Text, Set<Text>> = Map() }
 
 fn Listings.has(edit self, folder: Folder, name: Str) -> Bool {
-  (parent, own_name) = if name.cut_last('/') is (first, some(last)) {
-    (first, last)
-  } else {
-    ("", name)
-  }
-
+  parent = file_names.parent(name) else ""
   if not @by_parent.has(parent) { @by_parent[parent] = Set.of(folder.list_names(parent)) }
-  @by_parent[parent].has(own_name)
+  @by_parent[parent].has(file_names.own_name(name))
 }

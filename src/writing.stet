@@ -55,7 +55,7 @@ pub fn write_accepted(edit review: Review, expected: Path, actual: Path) -> Outc
 fn is_stopping() -> Bool { tasks.is_canceled() }
 
 fn reason(e: io.Error) -> Text {
-  if e.reason is :changed { "altered since it was shown" } else { "can't be written: {e.reason}" }
+  if e.reason is :changed { guarded.altered_reason } else { "can't be written: {e.reason}" }
 }
 
 fn write_file(edit review: Review, file: Size, expected: Path, actual: Path, new_names: NewNames) {
