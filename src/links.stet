@@ -1,40 +1,60 @@
 // The program may not follow a link out of either folder, and the attempt would print advice about
 // package.stet. So this looks for such a link first, without following one or leaving the folders.
+//
+// A path can't be resolved without following its links, so each way to spell one has a test of its
+// own. In the examples, the folder is /home/me/a, and a/link is a link inside it. README.md gives
+// the spellings that are missed, and test/linked_folders.py tries the rest.
 import file_details
 import io
 import system
 
-// Whether either path goes through a link that's inside the other folder. It misses the spellings
-// that README.md gives as a limit.
-pub fn cross(expected: Path, actual: Path) -> Bool {
-  if has_link_after(expected.display(), actual.display(), actual)
-      or has_link_after(actual.display(), expected.display(), expected) {
-    return true
-  }
+// Whether the path to either folder goes through a link that's inside the other folder.
+pub fn either_goes_through_other(expected: Path, actual: Path) -> Bool {
+  if begins_as_given(expected, actual) or begins_as_given(actual, expected) { return true }
 
   // Even looking at a path follows any link before its last name. A full path can be checked for
   // one against where the other really is, so the other is looked at first.
   if expected.display().starts_with("/") {
-    enters(expected, actual) or enters(actual, expected)
+    is_spelled_otherwise(expected, actual) or is_spelled_otherwise(actual, expected)
   } else {
-    enters(actual, expected) or enters(expected, actual)
+    is_spelled_otherwise(actual, expected) or is_spelled_otherwise(expected, actual)
   }
 }
 
-// Whether `path` goes through a link in `folder`, however that's spelled, unless it's a link
-// itself.
-fn enters(path: Path, folder: Path) -> Bool {
+// Catches `a/link/sub a`, where the path begins as the folder was given.
+fn begins_as_given(path: Path, folder: Path) -> Bool {
+  has_link_after(path.display(), folder.display(), folder)
+}
+
+// Catches a path through a link in the folder that doesn't begin as the folder was given.
+fn is_spelled_otherwise(path: Path, folder: Path) -> Bool {
+  // If the folder is given by a link, finding where it really is would follow that link.
   if io.stat_no_follow(folder)?.kind != :folder { return false }
   real = io.real_path(folder)
-  if has_link_after(path.display(), real, folder) { return true }
+  if begins_as_full_path(path, folder, real) { return true }
 
-  link = io.stat_no_follow(path) else return false
-  if link.kind is not :link { return false }
-  target = target_of(path)
-  [folder.display(), real].any(start => has_link_after(target, start, folder))
-    or io
-      .walk(folder, enter: _ => true, on_failure: (_, _) => {})
-      .any(entry => entry.stat.is_same_file(link))
+  // The rest only catch a path that ends in a link.
+  last = io.stat_no_follow(path) else return false
+  last.kind is :link and (points_through_link(path, folder, real) or is_inside(last, folder))
+}
+
+// Catches `/home/me/a/link/sub a`, where the path begins with the folder's `real` one.
+fn begins_as_full_path(path: Path, folder: Path, real: Str) -> Bool {
+  has_link_after(path.display(), real, folder)
+}
+
+// Catches `relay a`, where relay is a link outside the folder that points to a/link/sub, or to
+// /home/me/a/link/sub.
+fn points_through_link(link: Path, folder: Path, real: Str) -> Bool {
+  target = target_of(link)
+  has_link_after(target, folder.display(), folder) or has_link_after(target, real, folder)
+}
+
+// Catches `a/link /home/me/a` and `../me/a/link a`, where the path ends at the link. The spellings
+// have nothing in common, so this looks for the link itself among all that the folder holds.
+fn is_inside(link: io.Stat, folder: Path) -> Bool {
+  entries = io.walk(folder, enter: _ => true, on_failure: (_, _) => {})
+  entries.any(entry => entry.stat.is_same_file(link))
 }
 
 // Where a link points, as a path from the working folder.
@@ -45,7 +65,9 @@ fn target_of(link: Path) -> Text {
   names[..names.size - 1].join("/") + "/" + target
 }
 
-// Whether `path` begins with `start`, which is a spelling of `folder`, and has a link after that.
+// Whether `path` begins with `start`, which is a spelling of `folder`, and has a link between
+// that and any `..`. An open Folder follows no link, and fails with `link` at one that's on the
+// way.
 fn has_link_after(path: Str, start: Str, folder: Path) -> Bool {
   (names, first_names) = (names_in(path), names_in(start))
   if names.first_items(first_names.size) != first_names { return false }
@@ -55,7 +77,7 @@ fn has_link_after(path: Str, start: Str, folder: Path) -> Bool {
   (io.Folder.open_to_read(folder).stat(below)?.kind == :link) catch e { e.reason is :link }
 }
 
-// The first is where the path starts from.
+// A path's names, without those that make no difference. The first is where it starts from, / or .
 fn names_in(path: Str) -> List<Text> {
   var names: List<Text> = [if path.starts_with("/") { "/" } else { "." }]
   for name in path.split('/') {

@@ -51,7 +51,7 @@ type Failure { message: LogLine }
 
 fn read_folders(expected: Path, actual: Path, failures_only: Bool) -> folders.Scan {
   {
-    if links.cross(expected, actual) {
+    if links.either_goes_through_other(expected, actual) {
       fail Failure { message: "one folder's path goes through a link inside the other" }
     }
 
