@@ -1,8 +1,9 @@
 // Finds the smallest changes between two texts: first the lines that differ, and then the words.
 import diff
+import ./last_item
 import ./matching
 import ./patch { Passage, Span, Substitution }
-import ./words { without_ending }
+import ./words
 
 // The one passage that replaces all of a text.
 pub fn whole(before: [u8], after: [u8]) -> Passage {
@@ -169,6 +170,8 @@ fn tokens_of(block: [[u8]]) -> List<[u8]> { block.flat_map(line => words.tokens(
 fn total_size(parts: [[u8]]) -> Size { parts.sum(part => part.size) }
 
 // Compares the two lines of each pair by their words, and passes on the lines between the pairs.
+// But if a pair is a list's last item, the lines that one side has after it are compared along with
+// it.
 fn Finder.compare_pairs(
   edit self,
   before: [[u8]],
@@ -187,7 +190,7 @@ fn Finder.compare_pairs(
 
     (before_end, after_end) = pairs.get(at + 1) else (before.size, after.size)
     (removed, added) = (before[i..before_end], after[j..after_end])
-    if gains_separator(removed, added) or gains_separator(added, removed) {
+    if last_item.is_followed(removed, added, :paired) {
       @compare_last_item(removed, added)
       (next_before, next_after) = (before_end, after_end)
     } else {
@@ -213,15 +216,13 @@ fn Finder.compare_block(edit self, removed: [[u8]], added: [[u8]]) {
     return @replace(total_size(removed), total_size(added))
   }
 
-  if only_gains_items(removed, added) or only_gains_items(added, removed) {
-    return @compare_last_item(removed, added)
-  }
+  if last_item.is_followed(removed, added, :unpaired) { return @compare_last_item(removed, added) }
 
   (fewer, more) = if removed.size < added.size { (removed, added) } else { (added, removed) }
   last = fewer.size - 1
   gains_siblings =
     more.size > fewer.size and words.indent(more[more.size - 1]) == words.indent(fewer[last])
-  ends_list = gains_separator(fewer[last..], more[last..])
+  ends_list = last_item.is_followed(fewer[last..], more[last..], :paired)
 
   // If lines were broken or joined, there are no pairs to find. But lines that were added or
   // removed can look that way too, by sharing a quote or a space with an edit above them.
@@ -257,40 +258,13 @@ fn Finder.pair_in_order(edit self, removed: [[u8]], added: [[u8]]) {
   )
 }
 
-fn has_comma(line: [u8]) -> Bool { without_ending(line).ends_with(",") }
-
-// Whether the last line of a list or a file has gained a comma or a line break, because more lines
-// now follow it. It may have been edited too.
-fn gains_separator(fewer: [[u8]], more: [[u8]]) -> Bool {
-  ([line], [first, .., last]) = (fewer, more) else return false
-  not line.ends_with("\n") or (has_comma(first) and not has_comma(line) and not has_comma(last))
-}
-
-// Whether that's so of a line that hasn't been edited.
-fn only_gains_items(fewer: [[u8]], more: [[u8]]) -> Bool {
-  ([line], [first, _, ..]) = (fewer, more) else return false
-  without_ending(first) == line or without_ending(first) == concat([without_ending(line), ","])
-}
-
-// Takes such a line, and on the other side, that line and those that follow it. They and the
-// separator before them are one change, since neither makes sense alone.
+// Takes a list's last item, and on the other side, that item and the lines that follow it. They and
+// the separator before them are one change, since neither makes sense alone.
 fn Finder.compare_last_item(edit self, removed: [[u8]], added: [[u8]]) {
-  (old_item, old_rest, old_ending) = split_last_item(removed, added[0])
-  (new_item, new_rest, new_ending) = split_last_item(added, removed[0])
-  @compare_words(words.tokens(old_item), words.tokens(new_item))
-  @replace(old_rest, new_rest)
-  @compare_words(words.tokens(old_ending), words.tokens(new_ending))
-}
-
-// Returns the first line without its separator, the size of what follows that, and the last ending.
-fn split_last_item(block: [[u8]], partner: [u8]) -> ([u8], Size, [u8]) {
-  from block
-
-  var item = without_ending(block[0])
-  if block.size > 1 and has_comma(item) and not has_comma(partner) { item = item[..item.size - 1] }
-  last = block[block.size - 1]
-  ending = last[without_ending(last).size..]
-  (item, total_size(block) - item.size - ending.size, ending)
+  (before, after) = (last_item.parts(removed, added[0]), last_item.parts(added, removed[0]))
+  @compare_words(words.tokens(before.item), words.tokens(after.item))
+  @replace(before.following_size, after.following_size)
+  @compare_words(words.tokens(before.ending), words.tokens(after.ending))
 }
 
 fn Finder.compare_words(edit self, before: [[u8]], after: [[u8]]) {

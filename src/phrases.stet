@@ -4,6 +4,7 @@
 // version number that stands beside a different checksum in each file should take one too. So
 // changes are first cut into pieces, and neighboring pieces are joined if they usually occur
 // together and neither ever occurs alone.
+import ./last_item
 import ./patch { Passage, Patch, Span, Substitution, have_same_texts }
 import ./words
 
@@ -89,7 +90,12 @@ fn is_line_start(text: [u8], at: Size) -> Bool { at == 0 or text[at - 1] == '\n'
 // grouped with the braces of unrelated blocks.
 fn line_spans(text: [u8], block: Span, starts_line: Bool) -> List<Span> {
   contents = text[block.start..block.end]
-  sizes = if starts_line { line_ends(contents) } else { item_ends(contents, text[block.end..]) }
+  sizes = if starts_line {
+    words.line_ends(contents)
+  } else {
+    last_item.cuts(contents, text[block.end..])
+  }
+
   var spans = List<Span>(), start = block.start, at = block.start, has_seen_word = false
   for size in sizes + [contents.size] {
     end = block.start + size
@@ -107,40 +113,6 @@ fn line_spans(text: [u8], block: Span, starts_line: Bool) -> List<Span> {
 
   spans.push(Span { start, end: block.end })
   spans
-}
-
-// The place after each line break.
-fn line_ends(block: [u8]) -> List<Size> {
-  var ends = List<Size>()
-  for at, byte in block {
-    if byte == '\n' { ends.push(at + 1) }
-  }
-
-  ends
-}
-
-// The place before each separator, if the block begins with one. That's a line ending, with or
-// without a comma. A comma only counts between lines of one indent, so a nested item stays whole.
-fn item_ends(block: [u8], later: [u8]) -> List<Size> {
-  (first_line, some(items)) = block.cut('\n') else return []
-  if first_line is not ([] | ['\r'] | [','] | [',', '\r']) or not ends_with_item(block, later) {
-    return []
-  }
-
-  line_ends(block).filter_map(next => {
-    end = words.without_ending(block[..next]).size
-    if not block.starts_with(",") { return end }
-    is_between_items = block[end - 1] == ',' and words.indent(block[next..]) == words.indent(items)
-    if is_between_items { end - 1 } else { none }
-  })
-}
-
-// Whether what follows a block on its last line could follow any of its lines. It can if it's
-// nothing, or is punctuation that comes after an item, as a comma or a bracket may.
-fn ends_with_item(block: [u8], later: [u8]) -> Bool {
-  (trail, _) = later.cut('\n')
-  (_, last_line) = block.cut_last('\n')
-  trail.trim().is_empty() or (words.has_word(last_line else block) and not words.has_word(trail))
 }
 
 fn count_links(patch: Patch, pieces: [Piece], edit census: Census) {

@@ -103,6 +103,16 @@ pub fn without_ending(line: [u8]) -> [u8] {
   line.strip_suffix("\r\n") else line.strip_suffix("\n") else line
 }
 
+// The place after each line break.
+pub fn line_ends(text: [u8]) -> List<Size> {
+  var ends = List<Size>()
+  for at, byte in text {
+    if byte == '\n' { ends.push(at + 1) }
+  }
+
+  ends
+}
+
 fn split(text: Str) -> Text { tokens(text).map(token => token.utf8_lossy()).join("|") }
 
 expect split("user_id:  42px, v1.20.3.\r\n") == "user|_|id|:|  |42px|,| |v1.20.3|.|\r\n"
