@@ -75,32 +75,30 @@ fn Finder.replace(edit self, removed: Size, added: Size) {
 }
 
 // Compares the next part of the texts in the usual way, unless the other way changes fewer bytes.
-// That can only be so if the usual way removes something that it also adds.
-fn Finder.smaller_of(
-  edit self,
-  usual: fn(edit Finder),
-  other: fn(edit Finder),
-  is_misreading: fn(Finder, Finder) -> Bool = never_misreads,
-) {
-  var best = @fork()
-  usual(edit best)
-  if best.adds_what_it_removes() {
-    var rival = @fork()
-    other(edit rival)
-    if rival.changed_bytes() < best.changed_bytes() and not is_misreading(rival, best) {
-      best = rival
-    }
-  }
-
-  (@before_at, @after_at) = (best.before_at, best.after_at)
-  @found.extend(best.found)
+fn Finder.smaller_of(edit self, usual: fn(edit Finder), other: fn(edit Finder)) {
+  var reading = @fork()
+  usual(edit reading)
+  if @smaller_than(reading, other) is some(rival) { @adopt(rival) } else { @adopt(reading) }
 }
 
-fn never_misreads(_rival: Finder, _usual: Finder) -> Bool { false }
+// Returns the other way's reading of the next part, if it changes fewer bytes than the usual one.
+// That can only be so if the usual one removes something that it also adds.
+fn Finder.smaller_than(self, usual: Finder, other: fn(edit Finder)) -> Finder? {
+  if not usual.adds_what_it_removes() { return none }
+  var rival = @fork()
+  other(edit rival)
+  if rival.changed_bytes() < usual.changed_bytes() { rival } else { none }
+}
 
 // Starts at the same place, with nothing found.
 fn Finder.fork(self) -> Finder {
   Finder { before: @before, after: @after, before_at: @before_at, after_at: @after_at }
+}
+
+// Takes over what a fork has found, and goes on from where it stopped.
+fn Finder.adopt(edit self, fork: Finder) {
+  (@before_at, @after_at) = (fork.before_at, fork.after_at)
+  @found.extend(fork.found)
 }
 
 fn Finder.changed_bytes(self) -> Int {
@@ -218,21 +216,41 @@ fn Finder.compare_block(edit self, removed: [[u8]], added: [[u8]]) {
 
   if last_item.is_followed(removed, added, :unpaired) { return @compare_last_item(removed, added) }
 
+  var in_pairs = @fork()
+  in_pairs.compare_in_pairs(removed, added)
+
+  // If lines were broken or joined, there are no pairs to find, and it's better to ignore the
+  // lines.
+  by_words = @smaller_than(
+    in_pairs,
+    (edit finder) => finder.compare_words(tokens_of(removed), tokens_of(added)),
+  )
+  if by_words is some(rival) and not mistakes_new_lines(removed, added, rival, in_pairs) {
+    @adopt(rival)
+  } else {
+    @adopt(in_pairs)
+  }
+}
+
+// Whether the reading by words has taken lines that were added after an edited one for parts of it,
+// as if it had been broken. The same goes for lines that were removed, as if they'd been joined.
+//
+// From `"b": "old"` to `"b": "new",↵"c": "x"`, it can keep the last quote and so save a few bytes.
+fn mistakes_new_lines(removed: [[u8]], added: [[u8]], by_words: Finder, in_pairs: Finder) -> Bool {
   (fewer, more) = if removed.size < added.size { (removed, added) } else { (added, removed) }
   last = fewer.size - 1
-  gains_siblings =
-    more.size > fewer.size and words.indent(more[more.size - 1]) == words.indent(fewer[last])
-  ends_list = last_item.is_followed(fewer[last..], more[last..], :paired)
 
-  // If lines were broken or joined, there are no pairs to find. But lines that were added or
-  // removed can look that way too, by sharing a quote or a space with an edit above them.
-  @smaller_of(
-    (edit finder) => finder.compare_in_pairs(removed, added),
-    (edit finder) => finder.compare_words(tokens_of(removed), tokens_of(added)),
-    is_misreading: (by_words, in_pairs) => gains_siblings
-      and by_words.mixes_lines()
-      and (ends_list or by_words.removed_words() >= in_pairs.removed_words()),
-  )
+  // New lines are indented like the one that they follow, and the rest of a broken one seldom is.
+  ends_alike = words.indent(more[more.size - 1]) == words.indent(fewer[last])
+  if more.size == fewer.size or not ends_alike { return false }
+
+  // The mistake does no harm unless some choice of decisions would put two lines' text on one.
+  if not by_words.mixes_lines() { return false }
+
+  // A new separator shows that a list has grown. Without one, the line counts as broken only if
+  // that keeps more of its words, and not just a quote or a space.
+  last_item.is_followed(fewer[last..], more[last..], :paired)
+    or by_words.removed_words() >= in_pairs.removed_words()
 }
 
 fn Finder.compare_in_pairs(edit self, removed: [[u8]], added: [[u8]]) {
