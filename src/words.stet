@@ -76,6 +76,10 @@ fn ends_with_digit(text: [u8]) -> Bool {
 }
 
 // Whether a cut here may be inside a word, a number, a character or a CR LF.
+//
+// `token_end` reads characters, since it starts where a token does and has to be exact. This is
+// asked about every byte that a passage could move to, which may be in the middle of a character,
+// and a wrong yes only rules out one place. So it takes any byte beyond ASCII for part of a word.
 pub fn may_be_inside(text: [u8], at: Size) -> Bool {
   0 < at < text.size
     and ((is_word_byte(text[at - 1]) and is_word_byte(text[at]))
@@ -119,5 +123,6 @@ expect split("user_id:  42px, v1.20.3.\r\n") == "user|_|id|:|  |42px|,| |v1.20.3
 expect split("\x1b[1;31mcafé’s 東京") == "\x1b[1;31m|café|’|s| |東|京"
 expect split("चीता १.५ か\u{3099}a -\u{301}a") == "चीता| |१.५| |か\u{3099}|a| |-|\u{301}|a"
 expect has_word("— é") and not has_word("},\n — ")
+expect may_be_inside("東京", 3) and may_be_inside("a—", 1) and not may_be_inside("a-", 1)
 
 test "tokens cover any bytes" (text: List<u8>) { expect concat(tokens(text)) == text }
