@@ -1,12 +1,31 @@
-// On the screen, Ctrl-C is a key and not a signal, and the view reads no keys while it's busy. This
-// module reads them meanwhile, and keeps them for it. It can also keep Ctrl-C a key afterwards.
+// Reads keys while the view doesn't. stopping.stet says what Ctrl-C does at each stage.
+//
+// On the screen, Ctrl-C is a key and not a signal, and the view reads no keys while it's busy. So
+// for as long as the screen is open, `stopping.show_screen` puts three things in force. `Listener`
+// reads the keys while `until_ctrl_c` runs, `Held` keeps them, and `Replay` gives them to the view
+// when it reads again. Anywhere else, as in a test of the view, `NoKeyboard` is in force.
 import screen_io { ScreenIo }
 import tasks
-import unix { InputMode }
 
 const ctrl_c: u8 = 3
 const max_read_bytes = 4096
 const time_to_read = 20ms  // for keys that have been typed already
+
+// Runs `work`, and cancels it if Ctrl-C is pressed.
+pub fn until_ctrl_c<R>(work: fn() -> R) -> R {
+  tasks.cancel_when(work, () => { _ = Keyboard.wait_for_ctrl_c() })
+}
+
+// For when the screen has closed. Drops what has been typed, and returns whether it had a Ctrl-C.
+pub fn drop_keys_until_ctrl_c() -> Bool {
+  tasks.limit_waits(time_to_read, () => {
+    while Stdin.read(max_read_bytes) is :ok(keys) {
+      if keys.has(ctrl_c) { return true }
+    }
+
+    false
+  })
+}
 
 pub port Keyboard {
   wait_for_ctrl_c() within forever -> pressed
@@ -14,41 +33,28 @@ pub port Keyboard {
 
 default Keyboard = NoKeyboard {}
 
-// Runs `work`, and cancels it if Ctrl-C is pressed.
-pub fn until_ctrl_c<R>(work: fn() -> R) -> R {
-  tasks.cancel_when(work, () => { _ = Keyboard.wait_for_ctrl_c() })
-}
-
-// Keeps Ctrl-C a key once the screen has closed. As a signal, it would kill the reader of a pipe,
-// and make the terminal drop what it hasn't yet shown.
-pub type CtrlCTrap { usual_mode: InputMode? = none, pub readonly was_pressed: Bool = false }
-
-pub fn CtrlCTrap.new() -> CtrlCTrap { CtrlCTrap {} }
-
-pub fn CtrlCTrap.set(edit self) {
-  if Terminal.set_input_mode(:no_echo) is :done(usual) { @usual_mode = usual }
-}
-
-// Nothing may print meanwhile, since the mode that reads single keys would garble its lines.
-pub fn CtrlCTrap.lift(edit self) {
-  usual = @usual_mode.take() else return
-  _ = Terminal.set_input_mode(:raw)
-  tasks.limit_waits(time_to_read, () => {
-    while not @was_pressed and Stdin.read(max_read_bytes) is :ok(keys) {
-      @was_pressed = keys.has(ctrl_c)
-    }
-  })
-
-  _ = Terminal.set_input_mode(usual)
-}
-
-// For a view that has no terminal, as in a test.
 type NoKeyboard {}
 
 NoKeyboard is Keyboard {
   fn wait_for_ctrl_c(self) -> Keyboard.wait_for_ctrl_c {
     _ = tasks.sleep(forever)
     :canceled
+  }
+}
+
+pub data Listener {}
+
+pub Listener is Keyboard {
+  fn wait_for_ctrl_c(self) -> Keyboard.wait_for_ctrl_c {
+    // One that's still held counts too, since the view first acts on the keys that it has read.
+    while not Held.has_ctrl_c() {
+      match ScreenIo.read(max_read_bytes) {
+        :bytes(keys) => Held.add(keys)
+        :closed | :timed_out | :canceled | :malformed => return :canceled
+      }
+    }
+
+    :pressed
   }
 }
 
@@ -79,22 +85,6 @@ fn Typed.recall_ctrl_c(edit self) {
 }
 
 pub shared port Held = Typed { add, has_ctrl_c, next, note_passed, recall_ctrl_c }
-
-pub data Listener {}
-
-pub Listener is Keyboard {
-  fn wait_for_ctrl_c(self) -> Keyboard.wait_for_ctrl_c {
-    // One that's still held counts too, since the view first acts on the keys that it has read.
-    while not Held.has_ctrl_c() {
-      match ScreenIo.read(max_read_bytes) {
-        :bytes(keys) => Held.add(keys)
-        :closed | :timed_out | :canceled | :malformed => return :canceled
-      }
-    }
-
-    :pressed
-  }
-}
 
 // Gives the view the keys that were held, ahead of any others.
 pub data Replay {}

@@ -3,23 +3,17 @@
 // Reviews changed snapshots on the terminal, and then prints what's left to investigate.
 import cli
 import io
-import screen_io { ScreenIo }
-import sockets
-import tasks
-import terminal
-import extra/term_ui as ui
 import ./app { App }
 import ./changed_files
 import ./clearing
 import ./folders
 import ./groups { Comparison }
 import ./guarded
-import ./keyboard { CtrlCTrap, Held, Keyboard, Listener, Replay, Typed }
 import ./links
 import ./recheck
 import ./report
 import ./review { Review }
-import ./view
+import ./stopping
 import ./writing
 
 // The only way to change a file is the one that first checks that it hasn't been altered.
@@ -44,9 +38,6 @@ data Options {
 
 Options is cli.Cli { expected as "EXPECTED", actual as "ACTUAL" }
 
-// How long the program has to finish after a signal such as SIGTERM.
-const time_to_stop = 5s
-
 type Failure { message: LogLine }
 
 fn read_folders(expected: Path, actual: Path, failures_only: Bool) -> folders.Scan {
@@ -65,45 +56,6 @@ fn read_folders(expected: Path, actual: Path, failures_only: Bool) -> folders.Sc
   } catch io.Error(e) {
     fail Failure { message: "{e}" }
   }
-}
-
-// The screen goes to the terminal even if the list is redirected. The state isn't rolled back after
-// a panic, since it has to go on matching the files.
-fn run_on_screen(edit app: App, failures_only: Bool) -> ui.Ending {
-  claim identical(app.review.comparison, (old app).review.comparison)
-  claim before io.Folder.open_to_edit(path) { failures_only or path == (old app).expected_folder }
-  claim before writing.write_file(reviewed, _, _, _, _) {
-    identical(reviewed.comparison, (old app).review.comparison)
-  }
-
-  (ending, received) = terminal.take_over_output(() => {
-    terminal.full_screen(time_to_stop, screen => with ScreenIo = screen.io() {
-      options = ui.Options { uses_alt: false }  // Esc and then a quick key are two keys.
-      with Held = Typed {} {
-        with Keyboard = Listener {}, ScreenIo = Replay {} {
-          review_ending = ui.run_without_undo(
-            options,
-            (edit provider) => with ui.View = edit provider { view.show(edit app) },
-          )
-
-          if review_ending is :quit { clear_up(edit app, failures_only) } else { review_ending }
-        }
-      }
-    })
-  }) catch e {
-    fail Failure { message: "can't use the terminal: {e}" }
-  }
-
-  // If a signal stopped the program, it exits by that signal once main has returned.
-  if received is some(signal) { Signals.exit_with_signal(signal) }
-  ending
-}
-
-// This runs before the screen is left, so that Ctrl-C and signals stop it as they do a write.
-fn clear_up(edit app: App, failures_only: Bool) -> ui.Ending {
-  Held.recall_ctrl_c()
-  if failures_only { app.remove_approved_output() }
-  if Held.has_ctrl_c() { :interrupted } else { :quit }
 }
 
 fn run(options: Options) -> u8 {
@@ -132,13 +84,15 @@ fn run(options: Options) -> u8 {
 
   // Exit code 1 means that the system took all of the list.
   claim if succeeds and result == 1 {
-    after list_what_is_left(_, _, _, _) returned _ { Stdout.flush returned :done }
+    after print_list(_) returned _ { Stdout.flush returned :done }
   }
 
   // However the review ends, the list is printed, with all of the names that weren't compared.
   claim if succeeds {
     any read_folders(_, _, _) returned scan {
-      any list_what_is_left(_, listed, _, _) returned _ { listed == scan.skipped }
+      any what_is_left(_, listed, _) returned lines {
+        listed == scan.skipped and any print_list(printed) returned _ { printed == lines }
+      }
     }
   }
 
@@ -152,24 +106,68 @@ fn run(options: Options) -> u8 {
     skipped_count: skipped.size,
   }
 
-  // From here on, Ctrl-C doesn't end the program until the list and the count are printed.
-  sockets.receive_signals([:int], signals => {
-    var trap = CtrlCTrap.new(), ending = ui.Ending.quit
+  stopping.catch_ctrl_c((edit ctrl_c) => {
     if not app.review.comparison.files.is_empty() {
-      trap.set()
-      ending = run_on_screen(edit app, options.failures_only)
+      stopping.show_screen(edit app, options.failures_only, edit ctrl_c) catch e {
+        fail Failure { message: "can't use the terminal: {e}" }
+      }
     }
 
-    left = list_what_is_left(app, skipped, options, edit trap)
-    is_list_lost = left > 0 and not flush_list()
-    print_count(app.review, equal_count, left)
-    trap.lift()
-    if ending is :interrupted or trap.was_pressed or signals.next(wait: 0s) is not none {
-      return 130  // as a shell reports Ctrl-C
-    }
-
-    if left == 0 { 0 } else if is_list_lost { 3 } else { 1 }
+    lines = what_is_left(app, skipped, options)
+    ctrl_c.before_list()
+    print_outcome(lines, app.review, equal_count)
   })
+}
+
+// Reads the snapshots once more, and returns the lines of the list.
+fn what_is_left(app: App, skipped: [folders.NotCompared], options: Options) -> List<Text> {
+  claim if result.is_empty() {
+    skipped.is_empty()
+      and app.not_removed.is_empty()
+      and every shown in app.review.comparison.files {
+        recheck.was_found(options.expected.path(), shown.name, shown.actual())
+      }
+  }
+
+  claim any recheck.find_altered(_, _) returned altered {
+    result
+      == report.to_investigate(app.review, app.refused, skipped + altered, options.expected.text())
+        + app.not_removed.map(entry => report.not_removed_line(options.actual.text(), entry))
+  }
+
+  expected = options.expected.path()
+  altered = stopping.finish_despite_signals(() => recheck.find_altered(app.review, expected))
+  report.to_investigate(app.review, app.refused, skipped + altered, options.expected.text())
+    + app.not_removed.map(entry => report.not_removed_line(options.actual.text(), entry))
+}
+
+// Prints the list and the closing count, and returns the exit code.
+fn print_outcome(lines: [Text], review: Review, equal_count: Size) -> u8 {
+  claim (result == 0) == lines.is_empty()
+  claim any print_list(printed) returned _ { printed == lines }
+  claim if result == 1 {
+    after print_list(_) returned _ { Stdout.flush returned :done }
+  }
+
+  print_list(lines)
+  is_list_lost = not lines.is_empty() and not flush_list()
+  print_count(review, equal_count, lines.size)
+  if lines.is_empty() { 0 } else if is_list_lost { 3 } else { 1 }
+}
+
+fn print_list(lines: [Text]) {
+  claim io.printed() == lines.flat_map(line => line.bytes + ['\n'])
+
+  for line in lines { Console.print(line) }
+}
+
+// Returns false, and says why, if any of what was printed couldn't be written.
+fn flush_list() -> Bool {
+  :failed(reason) = Stdout.flush() else return true
+
+  // A reader may close its pipe. That only gets this far while a signal is ending the program.
+  if reason is not :closed { io.print_error("snapreview: can't print the list: {reason}") }
+  false
 }
 
 fn print_count(review: Review, equal_count: Size, left: Size) {
@@ -180,69 +178,6 @@ fn print_count(review: Review, equal_count: Size, left: Size) {
     "{equal_count.with_noun("file")} unchanged, {updated.with_commas()} updated, "
       + "{left.with_noun("difference")} to investigate"
   )
-}
-
-// Returns the number of lines that it printed.
-fn list_what_is_left(
-  app: App,
-  skipped: [folders.NotCompared],
-  options: Options,
-  edit trap: CtrlCTrap,
-) -> Size {
-  claim if result == 0 {
-    skipped.is_empty()
-      and app.not_removed.is_empty()
-      and every shown in app.review.comparison.files {
-        recheck.was_found(options.expected.path(), shown.name, shown.actual())
-      }
-  }
-
-  claim any recheck.find_altered(_, _) returned changed {
-    any print_list(listed_app, listed, _, _) returned count {
-      identical(listed_app.review, app.review)
-        and listed_app.not_removed == app.not_removed
-        and listed == skipped + changed
-        and count == result
-    }
-  }
-
-  // A signal waits for this reading, as it does for the screen.
-  expected = options.expected.path()
-  (changed, received) = sockets.until_signal([:term, :hup, :quit], time_to_stop, () => {
-    tasks.uncanceled(forever, () => recheck.find_altered(app.review, expected))
-  })
-
-  if received is some(signal) { Signals.exit_with_signal(signal) }
-  print_list(app, skipped + changed, options, edit trap)
-}
-
-// Returns the number of lines.
-fn print_list(
-  app: App,
-  skipped: [folders.NotCompared],
-  options: Options,
-  edit trap: CtrlCTrap,
-) -> Size {
-  spec list = report.to_investigate(app.review, app.refused, skipped, options.expected.text())
-    + app.not_removed.map(entry => report.not_removed_line(options.actual.text(), entry))
-  claim io.printed() == list.flat_map(line => line.bytes + ['\n']) and result == list.size
-
-  lines = report.to_investigate(app.review, app.refused, skipped, options.expected.text())
-    + app.not_removed.map(entry => report.not_removed_line(options.actual.text(), entry))
-
-  // A pipe's reader may use the terminal, and so needs it back before the list begins.
-  if not Terminal.is_terminal(:output) { trap.lift() }
-  for line in lines { Console.print(line) }
-  lines.size
-}
-
-// Returns false, and says why, if any of what was printed couldn't be written.
-fn flush_list() -> Bool {
-  :failed(reason) = Stdout.flush() else return true
-
-  // A reader may close its pipe. That only gets this far while a signal is ending the program.
-  if reason is not :closed { io.print_error("snapreview: can't print the list: {reason}") }
-  false
 }
 
 fn main() -> u8 {
