@@ -219,8 +219,7 @@ fn Finder.compare_block(edit self, removed: [[u8]], added: [[u8]]) {
   var in_pairs = @fork()
   in_pairs.compare_in_pairs(removed, added)
 
-  // If lines were broken or joined, there are no pairs to find, and it's better to ignore the
-  // lines.
+  // If lines were broken or joined, there are no pairs to find, so the words are tried alone.
   by_words = @smaller_than(
     in_pairs,
     (edit finder) => finder.compare_words(tokens_of(removed), tokens_of(added)),
@@ -235,7 +234,8 @@ fn Finder.compare_block(edit self, removed: [[u8]], added: [[u8]]) {
 // Whether the reading by words has taken lines that were added after an edited one for parts of it,
 // as if it had been broken. The same goes for lines that were removed, as if they'd been joined.
 //
-// From `"b": "old"` to `"b": "new",↵"c": "x"`, it can keep the last quote and so save a few bytes.
+// From `b: "old"` to `b: 2↵c: "x"`, it keeps both quotes by adding `2↵c: ` and changing old to x.
+// That's fewer bytes, but accepting just the second change would give b the value of c.
 fn mistakes_new_lines(removed: [[u8]], added: [[u8]], by_words: Finder, in_pairs: Finder) -> Bool {
   (fewer, more) = if removed.size < added.size { (removed, added) } else { (added, removed) }
   last = fewer.size - 1

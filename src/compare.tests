@@ -32,6 +32,10 @@ test "a list's new last item comes with its comma" {
   expect found("[\r\n a,\r\n b\r\n]", "[\r\n a\r\n]") == [",\r\n b>"]
 }
 
+test "a new line isn't taken for part of an edited one, though that would keep its quotes" {
+  expect found("b: \"old\"\n", "b: 2\nc: \"x\"\n") == [`"old">2`, ">c: \"x\"\n"]
+}
+
 fn check_changes(before: [u8], after: [u8]) {
   patch = patch_of(before, after)
   for i in 0..patch.passages.size { expect patch.removed(i) != patch.added(i) }
