@@ -57,9 +57,10 @@ pub fn cuts(lines: [u8], later: [u8]) -> List<Size> {
   (separator, items) = (lines[..first_end + 1], lines[first_end + 1..])
   if not without_separator(separator).is_empty() or not ends_with_item(lines, later) { return [] }
 
+  has_commas = has_comma(separator)
   words.line_ends(lines).filter_map(end => {
     (above, below) = (lines[..end], lines[end..])
-    if not has_comma(separator) { return without_ending(above).size }
+    if not has_commas { return without_ending(above).size }
 
     // A comma only counts between lines of one indent, so a nested item stays whole.
     is_between_items = has_comma(above) and words.indent(below) == words.indent(items)
